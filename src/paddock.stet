@@ -1,0 +1,63 @@
+// Where everyone stands.
+import random
+import ./grid { Move, Square }
+
+// The flock starts within this many steps of one square, so it has 9 by 9 squares to stand on.
+const flock_reach = 4
+
+pub type FlockSize = Int where 1 <= it <= 81, "has to be from 1 to 81"
+
+pub type Paddock {
+  // The shepherd stands in the middle of the pen, which is 3 by 3 and open on every side.
+  pub readonly shepherd: Square,
+  pub readonly dog: Square,
+  // The sheep that are still loose.
+  pub readonly sheep: List<Square> = [],
+}
+  // No two animals share a square.
+  claim not @sheep.has(@dog)
+  claim every i in 0..@sheep.size {
+    every j in 0..i { @sheep[i] != @sheep[j] }
+  }
+
+pub fn Paddock.new(shepherd: Square, dog: Square) -> Paddock { Paddock { shepherd, dog } }
+
+pub fn Paddock.add_sheep(edit self, square: Square) {
+  require @is_free(square)
+
+  @sheep.push(square)
+}
+
+// Puts the pen and the dog toward one end of the paddock, and the flock toward the other.
+pub fn lay_out(flock_size: FlockSize, edit rng: random.Rng) -> Paddock {
+  west = Square { x: rng.between(4, 11), y: rng.between(4, 13) }
+  east = Square { x: rng.between(24, 31), y: rng.between(4, 13) }
+  (shepherd, flock) = if rng.below(2) == 0 { (west, east) } else { (east, west) }
+
+  var places = List<Square>()
+  for y in flock.y - flock_reach..=flock.y + flock_reach {
+    for x in flock.x - flock_reach..=flock.x + flock_reach { places.push(Square { x, y }) }
+  }
+
+  var paddock = Paddock(shepherd, Square { ..shepherd, y: shepherd.y + 2 })
+  for square in rng.sample(places, flock_size) { paddock.add_sheep(square) }
+  paddock
+}
+
+pub fn Paddock.is_pen(self, square: Square) -> Bool { square.steps_to(@shepherd) <= 1 }
+
+pub fn Paddock.is_free(self, square: Square) -> Bool {
+  square != @shepherd and square != @dog and not @sheep.has(square)
+}
+
+// Returns false if the fence, a sheep or the shepherd is in the way, and the dog then stays put.
+pub fn Paddock.move_dog(edit self, move: Move) -> Bool {
+  claim if result { (old @dog).after(move) == @dog } else { @dog == old @dog }
+  claim @sheep == old @sheep
+
+  if move is :stay { return true }
+  target = @dog.after(move) else return false
+  if not @is_free(target) { return false }
+  @dog = target
+  true
+}
