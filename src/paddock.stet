@@ -1,6 +1,7 @@
 // Where everyone stands.
 import random
 import ./grid { Move, Square }
+import ./sheep as sheep_rules
 
 // The flock starts within this many steps of one square, so it has 9 by 9 squares to stand on.
 const flock_reach = 4
@@ -13,6 +14,7 @@ pub type Paddock {
   pub readonly dog: Square,
   // The sheep that are still loose.
   pub readonly sheep: List<Square> = [],
+  pub readonly penned: Size = 0,
 }
   // No two animals share a square.
   claim not @sheep.has(@dog)
@@ -60,4 +62,22 @@ pub fn Paddock.move_dog(edit self, move: Move) -> Bool {
   if not @is_free(target) { return false }
   @dog = target
   true
+}
+
+// Moves the sheep one after another. One that steps into the pen is counted, and leaves the map.
+pub fn Paddock.move_sheep(edit self, edit rng: random.Rng) {
+  // No sheep is lost or counted twice, and none gets out of the pen.
+  claim @sheep.size + @penned == old @sheep.size + old @penned
+  claim @penned >= old @penned
+  claim @dog == old @dog
+
+  if @sheep.is_empty() { return }
+  middle = grid.middle_of(@sheep)
+  count = @sheep.size
+  for i in 0..count {
+    @sheep[i] = sheep_rules.next_square(self, @sheep[i], middle, edit rng)
+  }
+
+  @sheep = @sheep.filter(square => not @is_pen(square))
+  @penned += count - @sheep.size
 }
