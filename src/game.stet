@@ -1,0 +1,91 @@
+// A whole game as a value: its turns and its score.
+import random
+import ./grid { Move }
+import ./paddock { FlockSize, Paddock, lay_out }
+import ./whistles { Air, Whistle }
+
+const points_per_sheep = 100
+const points_per_spare_whistle = 5
+
+pub type Turns = Size where it >= 1, "has to be at least 1"
+
+pub data Setup { seed: u64, sheep: FlockSize, turns: Turns, whistles: Size }
+
+pub type Game {
+  pub readonly setup: Setup,
+  pub readonly paddock: Paddock,
+  pub readonly air: Air,
+  pub readonly turns_played: Size = 0,
+  // What the dog hears at the start of the coming turn.
+  pub readonly heard: List<Whistle> = [],
+  rng: random.Rng,
+}
+  claim @air.allowed == @setup.whistles
+  claim @paddock.sheep.size + @paddock.penned == @setup.sheep
+
+// What came of the shepherd's turn. A whistle is refused if there are none left.
+pub type Whistling = quiet | blown(Whistle, due: Int) | refused(Whistle)
+
+pub data Outcome { whistling: Whistling, is_dog_blocked: Bool }
+
+// This and `play` can't reach the clock or any other port, so a seed and moves fix the whole game.
+pub fn Game.new(setup: Setup) -> Game uses nothing {
+  claim result.heard.is_empty() and result.air.blown.is_empty()
+
+  var rng = random.new(setup.seed)
+  field = lay_out(setup.sheep, edit rng)
+  Game { setup, paddock: field, air: Air(setup.whistles), rng }
+}
+
+// The number of the coming turn, counting from 1.
+pub fn Game.turn(self) -> Int { @turns_played + 1 }
+
+pub fn Game.is_over(self) -> Bool { @paddock.sheep.is_empty() or @turns_played >= @setup.turns }
+
+// The shepherd whistles, then the dog moves, and then the sheep do.
+pub fn Game.play(edit self, whistle: Whistle?, move: Move) -> Outcome uses nothing {
+  require not @is_over()
+
+  claim @turns_played == old @turns_played + 1
+
+  // Only the shepherd's own whistle goes into the air, and only while there are some left. It
+  // travels to where the dog was when it was blown.
+  claim match result.whistling {
+    :quiet => whistle is none and @air.blown == old @air.blown
+    :refused(kind) =>
+      whistle == kind and @air.blown == old @air.blown and @air.blown.size == @setup.whistles
+    :blown(kind, due) => whistle == kind
+      and @air.blown == old @air.blown + [whistles.Blown { whistle: kind, due }]
+      and due >= @turns_played + whistles.delay((old @paddock.shepherd).steps_to(old @paddock.dog))
+  }
+
+  // The dog hears next just the whistles that have come due, in the order blown.
+  claim @air.heard_count == old @air.heard_count + @heard.size
+  claim every i in 0..@heard.size { @heard[i] == @air.blown[old @air.heard_count + i].whistle }
+  claim every i in old @air.heard_count..@air.blown.size {
+    (i < @air.heard_count) == (@air.blown[i].due <= @turns_played + 1)
+  }
+
+  @turns_played += 1
+  distance = @paddock.shepherd.steps_to(@paddock.dog)
+  whistling: Whistling = match whistle {
+    none => :quiet
+    some(kind) => if @air.blow(kind, @turns_played, distance) is some(due) {
+      :blown(kind, due)
+    } else {
+      :refused(kind)
+    }
+  }
+
+  is_dog_blocked = not @paddock.move_dog(move)
+  @paddock.move_sheep(edit @rng)
+  @heard = @air.deliver(@turns_played + 1)
+  Outcome { whistling, is_dog_blocked }
+}
+
+// Spare turns and whistles only count once every sheep is in, so giving up earns nothing.
+pub fn Game.score(self) -> Int {
+  points = @paddock.penned * points_per_sheep
+  if not @paddock.sheep.is_empty() { return points }
+  points + (@setup.turns - @turns_played) + @air.whistles_left() * points_per_spare_whistle
+}
