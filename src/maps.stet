@@ -2,6 +2,10 @@
 import ./grid
 import ./paddock { Paddock }
 
+// The dog sees this many steps in each direction.
+const sight = 3
+const sight_width = 2 * sight + 1
+
 pub table Tile | symbol: Char {
   fence        | '#'
   grass        | '.'
@@ -12,6 +16,8 @@ pub table Tile | symbol: Char {
 }
 
 fn tile_at(paddock: Paddock, x: Int, y: Int) -> Tile {
+  claim result == contents(paddock, x, y)
+
   square = grid.square_at(x, y) else return :fence
   if square == paddock.dog { return :dog }
   if square == paddock.shepherd { return :shepherd }
@@ -21,9 +27,47 @@ fn tile_at(paddock: Paddock, x: Int, y: Int) -> Tile {
 
 // The whole paddock, with its fence.
 pub fn whole(paddock: Paddock) -> Text {
+  columns = grid.width + 2
+  count = columns * (grid.height + 2)
+  draw(List.filled_by(count, i => tile_at(paddock, i % columns - 1, i / columns - 1)), columns)
+}
+
+// What's on the squares that the dog can see, row by row. It says nothing of where they are.
+pub fn near_dog(paddock: Paddock) -> List<Tile> {
+  dog = paddock.dog
+  List.filled_by(sight_width * sight_width, i => {
+    tile_at(paddock, dog.x + (i % sight_width - sight), dog.y + (i / sight_width - sight))
+  })
+}
+
+// The two paddocks have the same things within three steps of their dogs.
+pub spec fn look_alike_to_dog(a: Paddock, b: Paddock) -> Bool {
+  every east in -3..4 {
+    every south in -3..4 {
+      contents(a, a.dog.x + east, a.dog.y + south) == contents(b, b.dog.x + east, b.dog.y + south)
+    }
+  }
+}
+
+// What's on one square, worked out apart from `tile_at` so that a leak there can't go unnoticed.
+pub spec fn contents(paddock: Paddock, x: Int, y: Int) -> Tile {
+  if not (0 <= x < grid.width and 0 <= y < grid.height) { return :fence }
+  if x == paddock.dog.x and y == paddock.dog.y { return :dog }
+  if x == paddock.shepherd.x and y == paddock.shepherd.y { return :shepherd }
+  if paddock.sheep.has(grid.Square { x, y }) { return :sheep }
+  if -1 <= x - paddock.shepherd.x <= 1 and -1 <= y - paddock.shepherd.y <= 1 {
+    :pen
+  } else {
+    :grass
+  }
+}
+
+pub fn draw_nearby(tiles: [Tile]) -> Text { draw(tiles, sight_width) }
+
+fn draw(tiles: [Tile], columns: Size) -> Text {
   var text = ""
-  for y in -1..=grid.height {
-    for x in -1..=grid.width { text.push_char(tile_at(paddock, x, y).symbol) }
+  for row in tiles.chunks(columns) {
+    for tile in row { text.push_char(tile.symbol) }
     text.add("\n")
   }
 

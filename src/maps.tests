@@ -18,3 +18,15 @@ test "the whole map shows everyone, inside a fence" {
     #o..===..............................#
     """
 }
+
+test "the dog sees three steps each way, and only fence beyond the edge" {
+  expect draw_nearby(near_dog(corner())).trim() == """
+    #######
+    #######
+    #######
+    ##.D...
+    ##...==
+    ##...=H
+    ##o..==
+    """
+}
