@@ -1,0 +1,90 @@
+// Finds a program's reply to each turn among the bytes that it prints.
+//
+// A reply is a line such as "12 ne". Only the number says which turn a line belongs to, and never
+// the time that it arrives, which is what keeps a late reply from being taken for the next one.
+import ./grid { Move }
+import ./whistles { Whistle }
+
+// A longer line is garbled. One more byte is kept to show that, and the rest is dropped.
+const max_line_bytes = 80
+
+pub type Inbox {
+  pub readonly turn: Int,
+  // Whether this turn's reply has come, in time or not.
+  pub readonly has_reply: Bool = false,
+  is_open: Bool = true,
+  unfinished: List<u8> = [],
+  // The first line with this turn's number, if it came in time.
+  reply: List<u8>? = none,
+  // The first line that belongs to no turn so far. It explains a turn that gets no reply.
+  stray: List<u8>? = none,
+}
+  claim if @reply is some(line) { turn_of(line) == @turn }
+
+pub type Answer<T> = given(T) | garbled(line: Text) | slow
+
+// Each turn gets a new Inbox, so nothing is left over from the last, not even half a line.
+pub fn Inbox.new(turn: Int) -> Inbox { Inbox { turn } }
+
+// Marks the end of the turn's time.
+pub fn Inbox.close(edit self) { @is_open = false }
+
+pub fn Inbox.receive(edit self, bytes: [u8]) {
+  // Nothing counts after the time is up, and a program can't take a reply back.
+  claim if not old @is_open or old @reply is not none { @reply == old @reply }
+  claim @turn == old @turn and @is_open == old @is_open
+
+  for byte in bytes {
+    if byte == '\n' {
+      line = replace(edit @unfinished, [])
+      @receive_line(line)
+    } else if @unfinished.size <= max_line_bytes {
+      @unfinished.push(byte)
+    }
+  }
+}
+
+fn Inbox.receive_line(edit self, take line: List<u8>) {
+  number = turn_of(line)
+  if number == @turn {
+    if @is_open and @reply is none { @reply = line }
+    @has_reply = true
+    return
+  }
+
+  is_old_reply = number is some(earlier) and 1 <= earlier < @turn
+  if @is_open and @stray is none and not is_old_reply { @stray = line }
+}
+
+fn turn_of(line: [u8]) -> Int? { (try line.words().first()).to_int() }
+
+// The word after the turn's number, in lower case. It's none unless there's exactly one.
+fn word_of(line: [u8]) -> Text? {
+  if line.size > max_line_bytes { return none }
+  [_, word] = line.words().list() else return none
+  (try word.utf8()).lower_ascii()
+}
+
+fn Inbox.word(self) -> Text? { word_of(try @reply) }
+
+// Why a turn with no usable reply was lost.
+fn Inbox.lost<T>(self) -> Answer<T> {
+  if @reply is some(line) { return :garbled(line.utf8_lossy()) }
+  if not @has_reply and @stray is some(line) { return :garbled(line.utf8_lossy()) }
+  :slow
+}
+
+pub fn Inbox.dog_answer(self) -> Answer<Move> {
+  claim if result is :given(_) { @reply is some(line) and turn_of(line) == @turn }
+
+  if @word() is some(word) and Move.from_name(word) is some(move) { :given(move) } else { @lost() }
+}
+
+// The whistle is none if the shepherd chose to keep quiet.
+pub fn Inbox.shepherd_answer(self) -> Answer<Whistle?> {
+  claim if result is :given(_) { @reply is some(line) and turn_of(line) == @turn }
+
+  word = @word() else return @lost()
+  if word == "quiet" { return :given(none) }
+  if Whistle.from_name(word) is some(whistle) { :given(whistle) } else { @lost() }
+}
