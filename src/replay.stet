@@ -1,0 +1,79 @@
+// Applies the programs' answers to a game, and words what happened.
+import printf
+import ./game { Game, Outcome, Setup }
+import ./grid { Move }
+import ./replies { Answer }
+import ./whistles { Whistle }
+
+// One turn as it was played.
+pub type Entry {
+  turn: Int,
+  heard: List<Whistle>,
+  shepherd: Answer<Whistle?>,
+  dog: Answer<Move>,
+  outcome: Outcome,
+  penned: Size,
+}
+
+pub fn play_turn(edit game: Game, shepherd: Answer<Whistle?>, dog: Answer<Move>) -> Entry {
+  // A program that loses a turn does nothing in it, and a lost turn costs no whistle.
+  claim if shepherd is not :given(_) { game.air.blown == old game.air.blown }
+  claim if dog is not :given(_) { game.paddock.dog == old game.paddock.dog }
+
+  turn = game.turn()
+  heard = game.heard
+  whistle = if shepherd is :given(choice) { choice } else { none }
+  move: Move = if dog is :given(choice) { choice } else { :stay }
+  outcome = game.play(whistle, move)
+  Entry { turn, heard, shepherd, dog, outcome, penned: game.paddock.penned }
+}
+
+pub fn opening(setup: Setup) -> Text {
+  turns = setup.turns.with_noun("turn", "turns")
+  allowance = setup.whistles.with_noun("whistle", "whistles")
+  "Seed {setup.seed}: {setup.sheep} sheep, {turns}, {allowance}.\n"
+}
+
+pub fn Entry.line(self) -> Text {
+  heard = if @heard.is_empty() {
+    ""
+  } else {
+    "heard {@heard.map(each => each.name).join(" ")} and "
+  }
+
+  "turn {@turn} | shepherd {@whistled()} | dog {heard}{@done()} | {@penned} penned\n"
+}
+
+fn Entry.whistled(self) -> Text {
+  match @shepherd {
+    :slow => too_slow
+    :garbled(line) => garbled(line)
+    :given(_) => match @outcome.whistling {
+      :quiet => "kept quiet"
+      :blown(whistle, due) => "whistled {whistle.name}, due on turn {due}"
+      :refused(whistle) => "had no whistle left for {whistle.name}"
+    }
+  }
+}
+
+fn Entry.done(self) -> Text {
+  match @dog {
+    :slow => too_slow
+    :garbled(line) => garbled(line)
+    :given(:stay) => "stayed"
+    :given(move) if @outcome.is_dog_blocked => "was blocked going {move.name}"
+    :given(move) => "ran {move.name}"
+  }
+}
+
+const too_slow = "lost the turn (too slow)"
+
+fn garbled(line: Str) -> Text {
+  "lost the turn (garbled: \"{printf.replace_control_chars(line)}\")"
+}
+
+pub fn closing(game: Game) -> Text {
+  turns = game.turns_played.with_noun("turn", "turns")
+  blown = game.air.blown.size.with_noun("whistle", "whistles")
+  "Penned {game.paddock.penned} of {game.setup.sheep} sheep in {turns}, with {blown}.\nScore: {game.score()}\n"
+}

@@ -1,0 +1,20 @@
+test "the replay says what was whistled, heard and done" {
+  var played = Game(Setup { seed: 1, sheep: 2, turns: 9, whistles: 1 })
+  var text = opening(played.setup)
+  text += play_turn(edit played, :given(:low), :given(:n)).line()
+  text += play_turn(edit played, :given(:high), :slow).line()
+  text += play_turn(edit played, :slow, :given(:n)).line()
+  text += play_turn(edit played, :garbled("\u{1b}[2J"), :given(:stay)).line()
+  text += play_turn(edit played, :given(none), :garbled("5 woof")).line()
+  expect text + closing(played) == """
+    Seed 1: 2 sheep, 9 turns, 1 whistle.
+    turn 1 | shepherd whistled low, due on turn 2 | dog ran n | 0 penned
+    turn 2 | shepherd had no whistle left for high | dog heard low and lost the turn (too slow) | 0 penned
+    turn 3 | shepherd lost the turn (too slow) | dog was blocked going n | 0 penned
+    turn 4 | shepherd lost the turn (garbled: "\u{fffd}[2J") | dog stayed | 0 penned
+    turn 5 | shepherd kept quiet | dog lost the turn (garbled: "5 woof") | 0 penned
+    Penned 0 of 2 sheep in 5 turns, with 1 whistle.
+    Score: 0
+
+    """
+}
