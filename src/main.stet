@@ -1,16 +1,51 @@
 import cli
-import random
-import ./maps
-import ./paddock
+import io
+import ./game { Setup, Turns }
+import ./launch
+import ./paddock { FlockSize }
+import ./players { Players }
+import ./referee
 
-// Draws the paddock that a seed gives.
-data Options { seed: u64 = 1 }
+// Referees a herding game between a shepherd program and a dog program.
+type Sheepdog =
+  | play(shepherd: cli.File, dog: cli.File, Options)  // play one game, and print its replay
 
+data Options {
+  seed: u64?,            // which game to play (a random one if left out)
+  sheep: FlockSize = 6,  // how many sheep there are
+  turns: Turns = 200,    // how many turns there are
+  whistles: Size = 12,   // how many whistles the shepherd has
+  time: Wait = 200ms,    // how long a program has for each reply
+  no_maps: Bool,         // leave the maps out of the replay
+}
+
+type Wait = Duration where it > 0s, "has to be more than 0s"
+
+Sheepdog is cli.Cli
 Options is cli.Cli
 
+fn play(shepherd: Path, dog: Path, options: Options) -> u8 {
+  // A random seed is kept short enough to type again.
+  seed = options.seed else u64(Random.below(1_000_000_000))
+  setup = Setup { seed, sheep: options.sheep, turns: options.turns, whistles: options.whistles }
+  pair = Players(launch.start(shepherd), launch.start(dog)) catch e {
+    return io.report(2, "sheepdog: {e}")
+  }
+
+  is_finished = referee.run(setup, pair, options.time, not options.no_maps) catch e {
+    return if e.reason is :closed {
+      141
+    } else {
+      io.report(3, "sheepdog: the replay was lost: {e}")
+    }
+  }
+
+  if is_finished { 0 } else { 1 }
+}
+
 fn main() -> u8 {
-  options = cli.read<Options>("sheepdog") catch e { return cli.report(e) }
-  var rng = random.new(options.seed)
-  Console.print(maps.whole(paddock.lay_out(6, edit rng)))
-  0
+  command = cli.read<Sheepdog>("sheepdog") catch e { return cli.report(e) }
+  match command {
+    :play(shepherd, dog, options) => play(shepherd.path(), dog.path(), options)
+  }
 }

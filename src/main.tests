@@ -1,0 +1,89 @@
+// These tests run the real main against scripted programs, in simulated time.
+import exec { Script, ScriptStep }
+import server/scenarios { CommandResult, run_command }
+
+with scenarios
+
+// A program that takes one list of steps after each view, and then reads until it's stopped.
+fn program(turns: [List<ScriptStep>]) -> Script {
+  var steps = List<ScriptStep>()
+  for turn in turns {
+    steps.push(:read_until("end\n"))
+    steps.extend(turn)
+  }
+
+  steps.push(:read_to_end)
+  Script { steps }
+}
+
+// A program that replies at once with each of these words.
+fn saying(words: Str) -> Script {
+  var turns = List<List<ScriptStep>>()
+  for i, word in words.words().list() { turns.push([:stdout("{i + 1} {word}\n")]) }
+  program(turns)
+}
+
+fn with_game(shepherd: Script, dog: Script, options: Str, check: fn(CommandResult)) {
+  scenarios.run(main, autostart: false, () => {
+    Exec.register("./shepherd", shepherd)
+    Exec.register("./dog", dog)
+    check(run_command("play shepherd dog --seed 1 --turns 3 --no-maps {options}"))
+  })
+}
+
+// One column of the replay, with a comma between turns.
+fn column(result: CommandResult, index: Int) -> Text {
+  result.stdout.lines().filter_map(line => line.split('|').get(index)?.trim()).join(", ")
+}
+
+test "a short game, and all that the dog is sent in it" {
+  with_game(saying("high low quiet"), saying("s e stay"), "--whistles 1", result => {
+    expect result.exit_code == 0 and result.stderr == ""
+    expect result.stdout == """
+      Seed 1: 6 sheep, 3 turns, 1 whistle.
+      turn 1 | shepherd whistled high, due on turn 2 | dog ran s | 0 penned
+      turn 2 | shepherd had no whistle left for low | dog heard high and ran e | 0 penned
+      turn 3 | shepherd kept quiet | dog stayed | 0 penned
+      Penned 0 of 6 sheep in 3 turns, with 1 whistle.
+      Score: 0
+
+      """
+    expect Exec.stdin_of(1).replace("\n", " ").replace("end ", "end\n") == """
+      turn 1 heard ..===.. ..=H=.. ..===.. ...D... ....... ....... ....... end
+      turn 2 heard high ..=H=.. ..===.. ....... ...D... ....... ....... ....... end
+      turn 3 heard .=H=... .===... ....... ...D... ....... ....... ....... end
+
+      """
+  })
+}
+
+test "a slow reply is never applied to the next turn" {
+  dog = program([[:stdout("1 s\n")], [:sleep(250ms), :stdout("2 e\n")], [:stdout("3 w\n")]])
+  with_game(saying("quiet quiet quiet"), dog, "", result => {
+    expect column(result, 2) == "dog ran s, dog lost the turn (too slow), dog ran w"
+  })
+}
+
+test "a garbled reply loses one turn" {
+  junk = each("2 woof\n2 e\n", "e\ne\ne\n", "3 e\n", "woof\nno newline")
+  dog = program([[:stdout("1 s\n")], [:stdout(junk)], [:stdout("3 w\n")]])
+  with_game(saying("quiet quiet quiet"), dog, "", result => {
+    expect column(result, 2)
+      == "dog ran s, dog lost the turn (garbled: \"{junk.lines()[0]}\"), dog ran w"
+  })
+}
+
+test "a program that ends stops the game, after its last reply has counted" {
+  dog = Script { steps: [:read_until("end\n"), :stdout("1 s\n")], code: 7 }
+  with_game(saying("quiet quiet quiet"), dog, "", result => {
+    expect result.exit_code == 1 and column(result, 2) == "dog ran s"
+    expect result.stdout.contains("stopped on turn 2, because the dog exited with code 7.\n")
+  })
+}
+
+test "an option that's out of range is refused before anything runs" {
+  option = each("--sheep 0", "--sheep 82", "--turns 0", "--whistles -1", "--time 0s", "--seed -1")
+  with_game(saying(""), saying(""), option, result => {
+    expect result.exit_code == 2 and Exec.calls.is_empty()
+  })
+}

@@ -1,0 +1,75 @@
+// The two running programs, and the pipes to them. One loop serves both without ever blocking on
+// either, so a program that hangs, floods its output or never reads can't cost the other a turn.
+import children { Children }
+import exec
+import system
+import tasks
+import ./replies { Inbox }
+import ./views { DogView }
+
+pub type Role = shepherd | dog
+
+pub type Player {
+  pub readonly inbox: Inbox,
+  // How the program ended, if it has.
+  ending: exec.ExitStatus? = none,
+}
+
+// Dropping this kills both programs, and anything that they started.
+pub type Players {
+  running: Children<Role>,
+  pub readonly shepherd: Player,
+  pub readonly dog: Player,
+}
+
+pub fn Players.new(take shepherd: exec.Child, take dog: exec.Child) -> Players {
+  // Views queue up without a limit, so that a dog that falls behind still gets every whistle.
+  var running = Children<Role>.new(system.no_limit)
+  _ = running.add(:shepherd, :started(shepherd))
+  _ = running.add(:dog, :started(dog))
+  Players { running, shepherd: Player { inbox: Inbox(0) }, dog: Player { inbox: Inbox(0) } }
+}
+
+pub fn Players.of(self, role: Role) -> edit Player {
+  match role {
+    :shepherd => @shepherd
+    :dog => @dog
+  }
+}
+
+// How the program ended, if it did so without replying to this turn.
+pub fn Player.quit(self) -> exec.ExitStatus? {
+  if @inbox.has_reply { none } else { @ending }
+}
+
+fn Player.is_thinking(self) -> Bool { not @inbox.has_reply and @ending is none }
+
+// Sends both views at once, and leaves what came back in each player's inbox.
+pub fn Players.ask(edit self, turn: Int, shepherd_view: Str, dog_view: DogView, limit: Duration) {
+  for role in Role.all { @of(role).inbox = Inbox(turn) }
+
+  // A send only fails if the program has closed its input, and it then has no view to reply to.
+  _ = @running.send(:dog, dog_view.message())
+  _ = @running.send(:shepherd, shepherd_view)
+
+  deadline = Clock.monotonic() + limit
+  while (@shepherd.is_thinking() or @dog.is_thinking()) and @listen(deadline) {}
+  for role in Role.all { @of(role).inbox.close() }
+}
+
+// Waits for news from either program, and handles it. Returns whether there's time left.
+fn Players.listen(edit self, deadline: MonotonicTime) -> Bool {
+  // With no time left this still reads the pipes once, so a referee that was itself held up doesn't
+  // miss a reply that's waiting there.
+  time_left = max(deadline - Clock.monotonic(), 0s)
+  tasks.limit_waits(time_left, () => @running.wait())
+  while @running.next() is some(event) {
+    match event {
+      :output(role, bytes) => @of(role).inbox.receive(bytes)
+      :exited(role, result) => @of(role).ending = result.status
+      :error(_, _) | :writable(_) => {}
+    }
+  }
+
+  time_left > 0s
+}

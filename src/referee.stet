@@ -1,0 +1,53 @@
+// Runs one game between two programs, and prints its replay as it goes.
+import exec
+import io
+import ./game { Game, Setup }
+import ./maps
+import ./players { Players, Role }
+import ./replay
+import ./views
+
+// Returns false if the game was cut short because a program ended.
+pub fn run(setup: Setup, take players: Players, limit: Duration, shows_maps: Bool) -> Bool {
+  var game = Game(setup), quits = ""
+  print_frame(replay.opening(setup), game, shows_maps)
+  while not game.is_over() {
+    players.ask(game.turn(), views.for_shepherd(game), views.for_dog(game), limit)
+    quits = describe_quits(players, game.turn())
+    if not quits.is_empty() { break }
+
+    entry = replay.play_turn(
+      edit game,
+      players.shepherd.inbox.shepherd_answer(),
+      players.dog.inbox.dog_answer(),
+    )
+    print_frame(entry.line(), game, shows_maps)
+  }
+
+  io.write_stdout(quits + replay.closing(game))
+  quits.is_empty()
+}
+
+fn print_frame(line: Str, game: Game, shows_maps: Bool) {
+  io.write_stdout(if shows_maps { "{line}{maps.whole(game.paddock)}\n" } else { "{line}" })
+}
+
+// A line for each program that ended without replying to this turn.
+fn describe_quits(players: Players, turn: Int) -> Text {
+  var text = ""
+  for role in Role.all {
+    if players.of(role).quit() is some(status) {
+      text.add("The game stopped on turn {turn}, because the {role.name} {describe(status)}.\n")
+    }
+  }
+
+  text
+}
+
+fn describe(status: exec.ExitStatus) -> Text {
+  match status {
+    :exited(code) => "exited with code {code}"
+    :killed(signal) => "was killed by signal {signal}"
+    else => "ended ({status})"
+  }
+}
