@@ -42,6 +42,8 @@ pub fn lay_out(flock_size: FlockSize, edit rng: random.Rng) -> Paddock {
   }
 
   var paddock = Paddock(shepherd, Square { ..shepherd, y: shepherd.y + 2 })
+
+  // allow(slow-guard): a flock has at most 81 sheep, and this runs once a game.
   for square in rng.sample(places, flock_size) { paddock.add_sheep(square) }
   paddock
 }

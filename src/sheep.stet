@@ -50,10 +50,11 @@ fn free_neighbors(paddock: Paddock, here: Square) -> List<Square> {
   moves.filter_map(move => here.after(move)).filter(square => paddock.is_free(square))
 }
 
-// Of the squares that are farther from the dog, picks the one that's nearest to the flock.
+// Of the squares that are farther from the dog, picks the one that's nearest to the flock. For a
+// lone sheep they all tie, so it zigzags. If it ran straight, the dog could never overtake it.
 fn flee(here: Square, open: [Square], dog: Square, middle: Square) -> Square {
   away = open.filter(square => square.squared_distance(dog) > here.squared_distance(dog))
-  away.min_by(square => (square.squared_distance(middle), -square.squared_distance(dog))) else here
+  away.min_by(square => square.squared_distance(middle)) else here
 }
 
 fn gather(here: Square, open: [Square], middle: Square) -> Square {

@@ -12,9 +12,14 @@ fn after_turns(turns: Int, take field: Paddock, seed: u64) -> Paddock {
   field
 }
 
-test "a lone sheep runs straight away from the dog" (seed: u64) {
-  expect after_turns(1, with_flock(at(18, 9), [at(20, 9)]), seed).sheep == [at(21, 9)]
-  expect after_turns(1, with_flock(at(19, 11), [at(20, 9)]), seed).sheep == [at(20, 8)]
+test "a lone sheep takes any of the steps that lead away from the dog, and no other" {
+  (dog, escapes) = each(
+    (at(18, 9), Set.of([at(21, 9), at(20, 8), at(20, 10)])),
+    (at(19, 11), Set.of([at(21, 9), at(20, 8)])),
+  )
+  reached =
+    List.filled_by(100, seed => after_turns(1, with_flock(dog, [at(20, 9)]), u64(seed)).sheep[0])
+  expect Set.of(reached) == escapes
 }
 
 test "a fleeing sheep swerves toward the flock" (seed: u64) {
@@ -26,8 +31,9 @@ test "a cornered sheep stands still" (seed: u64) {
 }
 
 test "a sheep that's driven into the pen is counted once" (seed: u64) {
-  field = after_turns(each(1, 5), with_flock(at(9, 5), [at(7, 5)]), seed)
-  expect field.sheep.is_empty() and field.penned == 1
+  // The second sheep draws the first toward the pen, so that it doesn't zigzag.
+  field = after_turns(each(1, 5), with_flock(at(9, 5), [at(7, 5), at(1, 5)]), seed)
+  expect field.sheep.size == 1 and field.penned == 1
 }
 
 test "sheep that are left alone leave the corners and bunch together" (seed: u64) {
