@@ -1,0 +1,59 @@
+#!/usr/bin/env python3
+"""Plays the example pair through the built referee, and checks each replay against the rules."""
+import os
+import re
+import subprocess
+from pathlib import Path
+
+EXAMPLES = Path(__file__).resolve().parent.parent / "examples"
+
+
+def play(*options):
+    pair = [EXAMPLES / "shepherd.py", EXAMPLES / "dog.py"]
+    command = [os.environ["PROGRAM"], "play", *pair, "--time", "30s", *options]
+    return subprocess.run(command, check=True, stdout=subprocess.PIPE, text=True).stdout
+
+
+def find(rows, symbol):
+    return [(x, y) for y, row in enumerate(rows) for x, c in enumerate(row) if c == symbol]
+
+
+def check_replay(replay, flock=6):
+    """Works out from the maps what each line should say. Returns whether every sheep was penned."""
+    opening, *frames, closing = replay.split("\n\n")
+    before = opening.splitlines()[1:]
+    blown = []
+    for turn, frame in enumerate(frames, 1):
+        line, *after = frame.splitlines()
+        number, shepherd, dog, penned = line.split(" | ")
+        [(x, y)], [(pen_x, pen_y)] = find(before, "D"), find(before, "H")
+        loose = len(find(after, "o"))
+        assert (number, penned) == (f"turn {turn}", f"{flock - loose} penned"), line
+
+        if whistle := re.fullmatch(r"shepherd whistled (\w+), due on turn (\d+)", shepherd):
+            arrival = turn + 1 + max(abs(x - pen_x), abs(y - pen_y)) // 8
+            due = max([arrival] + [earlier for _, earlier in blown])
+            assert int(whistle[2]) == due, line
+            blown.append((whistle[1], due))
+
+        heard, done = re.fullmatch(r"dog (?:heard (.*) and )?(.*)", dog).groups("")
+        assert heard.split() == [name for name, due in blown if due == turn], line
+
+        way = done[4:] if done.startswith("ran ") else ""
+        moved_to = (x + ("e" in way) - ("w" in way), y + ("s" in way) - ("n" in way))
+        assert find(after, "D") == [moved_to], line
+        before = after
+
+    assert len(blown) <= 12 and (len(frames) == 200 or not loose)
+    bonus = 0 if loose else 200 - len(frames) + 5 * (12 - len(blown))
+    assert closing.endswith(f"\nScore: {100 * (flock - loose) + bonus}\n"), closing
+    return not loose
+
+
+wins = sum(check_replay(play("--seed", str(seed))) for seed in range(1, 21))
+assert wins == 18, f"the rules or the examples have changed: they win {wins} games of 20"
+check_replay(play("--seed", str(2**64 - 1), "--sheep", "81"), flock=81)
+
+# A game with a random seed can be played again from the seed that it prints.
+first = play()
+assert play("--seed", re.match(r"Seed (\d+):", first)[1]) == first, first.splitlines()[0]
