@@ -3,7 +3,7 @@ import io
 import ./game { Setup, Turns }
 import ./launch
 import ./paddock { FlockSize }
-import ./players { Players }
+import ./players { Players, Timing }
 import ./referee
 
 // Referees a herding game between a shepherd program and a dog program.
@@ -16,10 +16,12 @@ data Options {
   turns: Turns = 200,    // how many turns there are
   whistles: Size = 12,   // how many whistles the shepherd has
   time: Wait = 200ms,    // how long a program has for each reply
+  grace: Grace = 2s,     // extra time to start, and to recover from a slow reply
   no_maps: Bool,         // leave the maps out of the replay
 }
 
 type Wait = Duration where it > 0s, "has to be more than 0s"
+type Grace = Duration where it >= 0s, "can't be negative"
 
 Sheepdog is cli.Cli
 Options is cli.Cli
@@ -28,11 +30,12 @@ fn play(shepherd: Path, dog: Path, options: Options) -> u8 {
   // A random seed is kept short enough to type again.
   seed = options.seed else u64(Random.below(1_000_000_000))
   setup = Setup { seed, sheep: options.sheep, turns: options.turns, whistles: options.whistles }
+  timing = Timing { reply: options.time, grace: options.grace }
   pair = Players(launch.start(shepherd), launch.start(dog)) catch e {
     return io.report(2, "sheepdog: {e}")
   }
 
-  is_finished = referee.run(setup, pair, options.time, not options.no_maps) catch e {
+  is_finished = referee.run(setup, pair, timing, not options.no_maps) catch e {
     return if e.reason is :closed {
       141
     } else {

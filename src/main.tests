@@ -59,8 +59,50 @@ test "a short game, and all that the dog is sent in it" {
 
 test "a slow reply is never applied to the next turn" {
   dog = program([[:stdout("1 s\n")], [:sleep(250ms), :stdout("2 e\n")], [:stdout("3 w\n")]])
-  with_game(saying("quiet quiet quiet"), dog, "", result => {
+  with_game(saying("quiet quiet quiet"), dog, each("", "--grace 0s"), result => {
     expect column(result, 2) == "dog ran s, dog lost the turn (too slow), dog ran w"
+  })
+}
+
+test "programs that are slow together, by any time up to the grace, each lose just that turn" {
+  (shepherd_time, dog_time) = (each(190ms, 210ms, 2100ms), each(190ms, 210ms, 900ms))
+  shepherd = program([
+    [:stdout("1 quiet\n")],
+    [:sleep(shepherd_time), :stdout("2 low\n")],
+    [:sleep(190ms), :stdout("3 quiet\n")],
+  ])
+  dog = program([
+    [:stdout("1 s\n")],
+    [:sleep(dog_time), :stdout("2 e\n")],
+    [:sleep(190ms), :stdout("3 w\n")],
+  ])
+  with_game(shepherd, dog, "", result => {
+    lost = "lost the turn (too slow)"
+    (whistled, heard) = if shepherd_time < 200ms {
+      ("whistled low, due on turn 3", "heard low and ")
+    } else {
+      (lost, "")
+    }
+
+    done = if dog_time < 200ms { "ran e" } else { lost }
+    expect column(result, 1) == "shepherd kept quiet, shepherd {whistled}, shepherd kept quiet"
+    expect column(result, 2) == "dog ran s, dog {done}, dog {heard}ran w"
+  })
+}
+
+test "a program has extra time to start" {
+  dog = program([[:sleep(2s), :stdout("1 s\n")], [:stdout("2 e\n")], [:stdout("3 w\n")]])
+  with_game(saying("quiet quiet quiet"), dog, "", result => {
+    expect column(result, 2) == "dog ran s, dog ran e, dog ran w"
+  })
+}
+
+test "the game pauses only once for a program that's stuck" {
+  began = Clock.monotonic()
+  with_game(saying(""), saying("s e w"), "", result => {
+    expect column(result, 1).count("too slow") == 3
+    expect column(result, 2) == "dog ran s, dog ran e, dog ran w"
+    expect Clock.monotonic() - began < 2s + 2s + 4 * 200ms
   })
 }
 

@@ -9,10 +9,19 @@ import ./views { DogView }
 
 pub type Role = shepherd | dog
 
+pub data Timing {
+  // How long a program has for each reply.
+  reply: Duration,
+  // The extra time for a program to start, and the longest pause for one to finish a slow reply.
+  grace: Duration,
+}
+
 pub type Player {
   pub readonly inbox: Inbox,
   // How the program ended, if it has.
   ending: exec.ExitStatus? = none,
+  // It hadn't replied to the last turn when the game went on, so it may be stuck for good.
+  is_behind: Bool = false,
 }
 
 // Dropping this kills both programs, and anything that they started.
@@ -44,17 +53,32 @@ pub fn Player.quit(self) -> exec.ExitStatus? {
 
 fn Player.is_thinking(self) -> Bool { not @inbox.has_reply and @ending is none }
 
+fn Player.is_owed_a_pause(self) -> Bool { @is_thinking() and not @is_behind }
+
 // Sends both views at once, and leaves what came back in each player's inbox.
-pub fn Players.ask(edit self, turn: Int, shepherd_view: Str, dog_view: DogView, limit: Duration) {
+pub fn Players.ask(edit self, turn: Int, shepherd_view: Str, dog_view: DogView, timing: Timing) {
   for role in Role.all { @of(role).inbox = Inbox(turn) }
 
   // A send only fails if the program has closed its input, and it then has no view to reply to.
   _ = @running.send(:dog, dog_view.message())
   _ = @running.send(:shepherd, shepherd_view)
 
+  @wait_for_replies(if turn == 1 { timing.reply + timing.grace } else { timing.reply })
+  for role in Role.all { @of(role).inbox.close() }
+  @pause_for_slow_replies(timing.grace)
+  for role in Role.all { @of(role).is_behind = not @of(role).inbox.has_reply }
+}
+
+fn Players.wait_for_replies(edit self, limit: Duration) {
   deadline = Clock.monotonic() + limit
   while (@shepherd.is_thinking() or @dog.is_thinking()) and @listen(deadline) {}
-  for role in Role.all { @of(role).inbox.close() }
+}
+
+// A slow program is still busy with the turn that it has lost. Starting the next turn's clock now
+// would make it lose that one too.
+fn Players.pause_for_slow_replies(edit self, limit: Duration) {
+  deadline = Clock.monotonic() + limit
+  while (@shepherd.is_owed_a_pause() or @dog.is_owed_a_pause()) and @listen(deadline) {}
 }
 
 // Waits for news from either program, and handles it. Returns whether there's time left.

@@ -3,16 +3,16 @@ import exec
 import io
 import ./game { Game, Setup }
 import ./maps
-import ./players { Players, Role }
+import ./players { Players, Role, Timing }
 import ./replay
 import ./views
 
 // Returns false if the game was cut short because a program ended.
-pub fn run(setup: Setup, take players: Players, limit: Duration, shows_maps: Bool) -> Bool {
+pub fn run(setup: Setup, take players: Players, timing: Timing, shows_maps: Bool) -> Bool {
   var game = Game(setup), quits = ""
   print_frame(replay.opening(setup), game, shows_maps)
   while not game.is_over() {
-    players.ask(game.turn(), views.for_shepherd(game), views.for_dog(game), limit)
+    players.ask(game.turn(), views.for_shepherd(game), views.for_dog(game), timing)
     quits = describe_quits(players, game.turn())
     if not quits.is_empty() { break }
 
