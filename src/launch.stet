@@ -4,7 +4,7 @@ import exec
 import system
 
 pub fn start(program: Path) -> exec.Child {
-  options = exec.Start { input: :pipe, output: :pipe, group: :tree(0s) }
+  options = exec.Start { input: :pipe, output: :pipe, error: :pipe, group: :tree(0s) }
   match take exec.start(exec.any_program(file_name(program)), options) {
     :started(child) => child
     :not_runnable => fail error.other("can't run {program.display()}: it isn't a program")

@@ -123,6 +123,13 @@ test "a program that ends stops the game, after its last reply has counted" {
   })
 }
 
+test "debugging prints are shown with their program's name, and cost nothing" {
+  dog = program([[:stderr("1 n\n"), :stdout("1 s\n")], [:stdout("2 e\n")], [:stdout("3 w\n")]])
+  with_game(saying("quiet quiet quiet"), dog, "", result => {
+    expect result.stderr == "dog: 1 n\n" and column(result, 2) == "dog ran s, dog ran e, dog ran w"
+  })
+}
+
 test "an option that's out of range is refused before anything runs" {
   option = each("--sheep 0", "--sheep 82", "--turns 0", "--whistles -1", "--time 0s", "--seed -1")
   with_game(saying(""), saying(""), option, result => {

@@ -4,6 +4,7 @@ import children { Children }
 import exec
 import system
 import tasks
+import ./chatter { Chatter }
 import ./replies { Inbox }
 import ./views { DogView }
 
@@ -18,6 +19,7 @@ pub data Timing {
 
 pub type Player {
   pub readonly inbox: Inbox,
+  pub readonly chatter: Chatter = Chatter(),
   // How the program ended, if it has.
   ending: exec.ExitStatus? = none,
   // It hadn't replied to the last turn when the game went on, so it may be stuck for good.
@@ -57,7 +59,10 @@ fn Player.is_owed_a_pause(self) -> Bool { @is_thinking() and not @is_behind }
 
 // Sends both views at once, and leaves what came back in each player's inbox.
 pub fn Players.ask(edit self, turn: Int, shepherd_view: Str, dog_view: DogView, timing: Timing) {
-  for role in Role.all { @of(role).inbox = Inbox(turn) }
+  for role in Role.all {
+    @of(role).inbox = Inbox(turn)
+    @of(role).chatter = Chatter()
+  }
 
   // A send only fails if the program has closed its input, and it then has no view to reply to.
   _ = @running.send(:dog, dog_view.message())
@@ -91,7 +96,8 @@ fn Players.listen(edit self, deadline: MonotonicTime) -> Bool {
     match event {
       :output(role, bytes) => @of(role).inbox.receive(bytes)
       :exited(role, result) => @of(role).ending = result.status
-      :error(_, _) | :writable(_) => {}
+      :error(role, bytes) => @of(role).chatter.receive(bytes)
+      :writable(_) => {}
     }
   }
 

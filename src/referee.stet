@@ -13,6 +13,7 @@ pub fn run(setup: Setup, take players: Players, timing: Timing, shows_maps: Bool
   print_frame(replay.opening(setup), game, shows_maps)
   while not game.is_over() {
     players.ask(game.turn(), views.for_shepherd(game), views.for_dog(game), timing)
+    print_chatter(players)
     quits = describe_quits(players, game.turn())
     if not quits.is_empty() { break }
 
@@ -30,6 +31,12 @@ pub fn run(setup: Setup, take players: Players, timing: Timing, shows_maps: Bool
 
 fn print_frame(line: Str, game: Game, shows_maps: Bool) {
   io.write_stdout(if shows_maps { "{line}{maps.whole(game.paddock)}\n" } else { "{line}" })
+}
+
+fn print_chatter(players: Players) {
+  for role in Role.all {
+    for line in players.of(role).chatter.lines() { io.print_error("{role.name}: {line}") }
+  }
 }
 
 // A line for each program that ended without replying to this turn.
