@@ -17,6 +17,7 @@ data Options {
   whistles: Size = 12,   // how many whistles the shepherd has
   time: Wait = 200ms,    // how long a program has for each reply
   grace: Grace = 2s,     // extra time to start, and to recover from a slow reply
+  fast: Bool,            // for practice: start each turn as soon as both have replied
   no_maps: Bool,         // leave the maps out of the replay
 }
 
@@ -30,7 +31,7 @@ fn play(shepherd: Path, dog: Path, options: Options) -> u8 {
   // A random seed is kept short enough to type again.
   seed = options.seed else u64(Random.below(1_000_000_000))
   setup = Setup { seed, sheep: options.sheep, turns: options.turns, whistles: options.whistles }
-  timing = Timing { reply: options.time, grace: options.grace }
+  timing = Timing { reply: options.time, grace: options.grace, is_steady: not options.fast }
   pair = Players(launch.start(shepherd), launch.start(dog)) catch e {
     return io.report(2, "sheepdog: {e}")
   }

@@ -23,12 +23,14 @@ fn saying(words: Str) -> Script {
   program(turns)
 }
 
+fn run_game(shepherd: Script, dog: Script, options: Str) -> CommandResult {
+  Exec.register("./shepherd", shepherd)
+  Exec.register("./dog", dog)
+  run_command("play shepherd dog --seed 1 --turns 3 --no-maps {options}")
+}
+
 fn with_game(shepherd: Script, dog: Script, options: Str, check: fn(CommandResult)) {
-  scenarios.run(main, autostart: false, () => {
-    Exec.register("./shepherd", shepherd)
-    Exec.register("./dog", dog)
-    check(run_command("play shepherd dog --seed 1 --turns 3 --no-maps {options}"))
-  })
+  scenarios.run(main, autostart: false, () => check(run_game(shepherd, dog, options)))
 }
 
 // One column of the replay, with a comma between turns.
@@ -114,6 +116,30 @@ test "a garbled reply loses one turn" {
       == "dog ran s, dog lost the turn (garbled: \"{junk.lines()[0]}\"), dog ran w"
   })
 }
+
+// How long a game takes if the shepherd thinks for this long on turn 2.
+fn game_time(thinking: Duration, options: Str) -> Duration {
+  shepherd =
+    program([[:stdout("1 low\n")], [:sleep(thinking), :stdout("2 low\n")], [:stdout("3 low\n")]])
+  var taken = 0s
+  scenarios.run(main, autostart: false, () => {
+    began = Clock.monotonic()
+    expect run_game(shepherd, saying("s e w"), options).exit_code == 0
+    taken = Clock.monotonic() - began
+  })
+
+  taken
+}
+
+test "the pace of the game doesn't tell the dog how long the shepherd thought" {
+  expect game_time(each(70ms, 190ms), "") == game_time(0s, "")
+}
+
+test "the pause for a slow shepherd is always the whole grace" {
+  expect game_time(each(210ms, 1s, 2100ms), "") == game_time(0s, "") + 2s
+}
+
+test "a fast game never waits out a turn" { expect game_time(70ms, "--fast") < 200ms }
 
 test "a program that ends stops the game, after its last reply has counted" {
   dog = Script { steps: [:read_until("end\n"), :stdout("1 s\n")], code: 7 }

@@ -15,6 +15,9 @@ pub data Timing {
   reply: Duration,
   // The extra time for a program to start, and the longest pause for one to finish a slow reply.
   grace: Duration,
+  // Whether every turn takes its full time. If not, the dog can tell how long the shepherd thought,
+  // and a pair could use that as a code in place of whistles.
+  is_steady: Bool,
 }
 
 pub type Player {
@@ -68,22 +71,26 @@ pub fn Players.ask(edit self, turn: Int, shepherd_view: Str, dog_view: DogView, 
   _ = @running.send(:dog, dog_view.message())
   _ = @running.send(:shepherd, shepherd_view)
 
-  @wait_for_replies(if turn == 1 { timing.reply + timing.grace } else { timing.reply })
+  limit = if turn == 1 { timing.reply + timing.grace } else { timing.reply }
+  @wait_for_replies(limit, timing.is_steady)
   for role in Role.all { @of(role).inbox.close() }
-  @pause_for_slow_replies(timing.grace)
+  @pause_for_slow_replies(timing)
   for role in Role.all { @of(role).is_behind = not @of(role).inbox.has_reply }
 }
 
-fn Players.wait_for_replies(edit self, limit: Duration) {
+fn Players.wait_for_replies(edit self, limit: Duration, is_steady: Bool) {
   deadline = Clock.monotonic() + limit
-  while (@shepherd.is_thinking() or @dog.is_thinking()) and @listen(deadline) {}
+  while (is_steady or @shepherd.is_thinking() or @dog.is_thinking()) and @listen(deadline) {}
 }
 
 // A slow program is still busy with the turn that it has lost. Starting the next turn's clock now
 // would make it lose that one too.
-fn Players.pause_for_slow_replies(edit self, limit: Duration) {
-  deadline = Clock.monotonic() + limit
-  while (@shepherd.is_owed_a_pause() or @dog.is_owed_a_pause()) and @listen(deadline) {}
+fn Players.pause_for_slow_replies(edit self, timing: Timing) {
+  // The shepherd mustn't get to choose the length of a pause either.
+  is_steady = timing.is_steady and @shepherd.is_owed_a_pause()
+  deadline = Clock.monotonic() + timing.grace
+  while (is_steady or @shepherd.is_owed_a_pause() or @dog.is_owed_a_pause())
+    and @listen(deadline) {}
 }
 
 // Waits for news from either program, and handles it. Returns whether there's time left.

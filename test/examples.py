@@ -10,7 +10,7 @@ EXAMPLES = Path(__file__).resolve().parent.parent / "examples"
 
 def play(*options):
     pair = [EXAMPLES / "shepherd.py", EXAMPLES / "dog.py"]
-    command = [os.environ["PROGRAM"], "play", *pair, "--time", "30s", *options]
+    command = [os.environ["PROGRAM"], "play", *pair, "--fast", "--time", "30s", *options]
     return subprocess.run(command, check=True, stdout=subprocess.PIPE, text=True).stdout
 
 
