@@ -9,6 +9,7 @@ import ./referee
 // Referees a herding game between a shepherd program and a dog program.
 type Sheepdog =
   | play(shepherd: cli.File, dog: cli.File, Options)  // play one game, and print its replay
+  | sandbox(program: cli.File)  // run one program as the referee does, to try it by hand
 
 data Options {
   seed: u64?,            // which game to play (a random one if left out)
@@ -18,6 +19,7 @@ data Options {
   time: Wait = 200ms,    // how long a program has for each reply
   grace: Grace = 2s,     // extra time to start, and to recover from a slow reply
   fast: Bool,            // for practice: start each turn as soon as both have replied
+  no_sandbox: Bool,      // let the programs use files, the network and other programs
   no_maps: Bool,         // leave the maps out of the replay
 }
 
@@ -32,7 +34,8 @@ fn play(shepherd: Path, dog: Path, options: Options) -> u8 {
   seed = options.seed else u64(Random.below(1_000_000_000))
   setup = Setup { seed, sheep: options.sheep, turns: options.turns, whistles: options.whistles }
   timing = Timing { reply: options.time, grace: options.grace, is_steady: not options.fast }
-  pair = Players(launch.start(shepherd), launch.start(dog)) catch e {
+  is_sandboxed = not options.no_sandbox
+  pair = Players(launch.start(shepherd, is_sandboxed), launch.start(dog, is_sandboxed)) catch e {
     return io.report(2, "sheepdog: {e}")
   }
 
@@ -51,5 +54,6 @@ fn main() -> u8 {
   command = cli.read<Sheepdog>("sheepdog") catch e { return cli.report(e) }
   match command {
     :play(shepherd, dog, options) => play(shepherd.path(), dog.path(), options)
+    :sandbox(program) => io.report(2, "sheepdog: {launch.become_sandboxed(program.path())}")
   }
 }

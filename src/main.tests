@@ -1,6 +1,6 @@
 // These tests run the real main against scripted programs, in simulated time.
 import exec { Script, ScriptStep }
-import server/scenarios { CommandResult, run_command }
+import server/scenarios { CommandResult, run_command, write_file }
 
 with scenarios
 
@@ -23,9 +23,16 @@ fn saying(words: Str) -> Script {
   program(turns)
 }
 
+// The script only plays if it's started through the sandbox.
+fn install(name: Str, script: Script) {
+  write_file(name, "#!/bin/sh\n")
+  Exec.register("./{name}", Script { code: 99 })
+  Exec.register("/proc/self/exe", script, ["sandbox", "./{name}"])
+}
+
 fn run_game(shepherd: Script, dog: Script, options: Str) -> CommandResult {
-  Exec.register("./shepherd", shepherd)
-  Exec.register("./dog", dog)
+  install("shepherd", shepherd)
+  install("dog", dog)
   run_command("play shepherd dog --seed 1 --turns 3 --no-maps {options}")
 }
 
