@@ -1,0 +1,71 @@
+#!/usr/bin/env python3
+"""Plays real programs that stall, flood, stop reading and crash."""
+import fcntl
+import signal
+import subprocess
+from harness import column, command, expect, install, play, player
+
+SLOW = "lost the turn (too slow)"
+signal.alarm(120)
+player("shepherd", "print(turn, 'quiet')")
+
+# A stall that's as long as several turns loses just one, and so does a garbled reply.
+player("dog", """
+    time.sleep(3.5 if turn == 2 else 0)
+    print(turn, ['s', 'e', 'w', 'woof', 'n'][turn - 1])
+""")
+expect(column(play("--fast --turns 5 --time 1s --grace 30s"), 2),
+       ["dog ran s", f"dog {SLOW}", "dog ran w", 'dog lost the turn (garbled: "4 woof")', "dog ran n"])
+
+# An endless flood on both streams doesn't hold up the game, or cost the partner a turn.
+player("dog", """
+    print(turn, 'stay')
+    while True:
+        os.write(1, b'x' * 65536)
+        os.write(2, b'y' * 65536)
+""")
+result = play("--fast --turns 3 --time 1s")
+expect(column(result, 1), ["shepherd kept quiet"] * 3)
+expect(column(result, 2), ["dog stayed", f"dog {SLOW}", f"dog {SLOW}"])
+assert len(result.stderr) < 3 * 8300
+
+# The game also goes on past a shepherd that lets its input fill up, or closes its pipes.
+player("dog", "print(turn, 'stay')")
+for closing in ["", "<&- >&- 2>&-"]:
+    install("shepherd", f"#!/bin/sh\nexec sleep 60 {closing}\n")
+    expect(column(play("--turns 300 --time 1ms --grace 0s"), 1), [f"shepherd {SLOW}"] * 300)
+
+# A crash ends the game, and its author gets to see why.
+player("shepherd", "print(turn, ['low'][turn - 1])")
+result = play("--fast --time 30s", exit_code=1)
+assert "stopped on turn 2, because the shepherd exited with code 1." in result.stdout, result
+assert result.stderr.endswith("shepherd: IndexError: list index out of range\n"), result
+
+# However a game ends, nothing is left running. The dog and its child hold a lock while they live.
+player("shepherd", "print(turn, 'quiet')")
+player("dog", """
+    if turn == 1:
+        import fcntl
+        lock = open('lock', 'w')
+        fcntl.flock(lock, fcntl.LOCK_EX)
+        if os.fork() == 0:
+            os.setsid()
+            time.sleep(150)
+            os._exit(0)
+    print(turn, 'stay')
+""")
+endless = 10**9
+for turns, end, exit_code in [
+    (2, lambda referee: None, 0),
+    (endless, lambda referee: referee.stdout.close(), 141),
+    (endless, lambda referee: referee.terminate(), -signal.SIGTERM),
+    (endless, lambda referee: referee.kill(), -signal.SIGKILL),
+]:
+    options = f"--fast --no-sandbox --time 30s --turns {turns}"
+    with subprocess.Popen(command(options), stdout=subprocess.PIPE) as referee:
+        referee.stdout.readline()
+        assert b"dog stayed" in referee.stdout.readline()
+        end(referee)
+        expect(referee.wait(30), exit_code)
+    with open("lock") as lock:
+        fcntl.flock(lock, fcntl.LOCK_EX)
