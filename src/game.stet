@@ -7,7 +7,8 @@ import ./whistles { Air, Whistle }
 const points_per_sheep = 100
 const points_per_spare_whistle = 5
 
-pub type Turns = Size where it >= 1, "has to be at least 1"
+// The upper limit only keeps the score from overflowing.
+pub type Turns = Int where 1 <= it <= 1 << 56
 
 pub data Setup { seed: u64, sheep: FlockSize, turns: Turns, whistles: Size }
 
