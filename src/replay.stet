@@ -20,6 +20,9 @@ pub fn play_turn(edit game: Game, shepherd: Answer<Whistle?>, dog: Answer<Move>)
   claim if shepherd is not :given(_) { game.air.blown == old game.air.blown }
   claim if dog is not :given(_) { game.paddock.dog == old game.paddock.dog }
 
+  // The entry has what the dog heard before it moved, and not what it will hear next.
+  claim result.turn == game.turns_played and result.heard == old game.heard
+
   turn = game.turn()
   heard = game.heard
   whistle = if shepherd is :given(choice) { choice } else { none }

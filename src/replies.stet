@@ -27,7 +27,11 @@ pub type Answer<T> = given(T) | garbled(line: Text) | slow
 pub fn Inbox.new(turn: Int) -> Inbox { Inbox { turn } }
 
 // Marks the end of the turn's time.
-pub fn Inbox.close(edit self) { @is_open = false }
+pub fn Inbox.close(edit self) {
+  claim not @is_open and @reply == old @reply
+
+  @is_open = false
+}
 
 pub fn Inbox.receive(edit self, bytes: [u8]) {
   // Nothing counts after the time is up, and a program can't take a reply back.
