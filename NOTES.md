@@ -1,5 +1,15 @@
 # Notes
 
+## Open questions
+- **How long may a slow reply take, and still lose only one turn?** The game pauses for up to
+  `--grace` (2 s). A program that's still busy after that loses each further turn that it misses,
+  and gets no more pauses until it has answered a turn in time.
+- **Should a slow shepherd pay a whistle too?** The dog can notice the pause, so being late on purpose
+  is a free signal, though the replay shows it. The spec says that it loses one turn, so that's all
+  that it costs.
+- **What if a program ends?** The game stops at the first turn that it doesn't answer, and the score
+  so far stands.
+
 ## Rules that must always hold
 1. The dog is told only what's near it and the whistles that have reached it.
 2. The dog hears the shepherd's whistles in the order blown, each once, and never more than the game allows.
@@ -8,3 +18,19 @@
 5. A slow or garbled reply loses one turn, and is never applied to the next.
 6. No sheep is lost or counted twice, and no two animals share a square.
 7. The replay shows what was really whistled, heard and done.
+
+## Other rules
+- A whistle's delay is fixed by where the dog was when it was blown. Two can arrive in one turn.
+- A whistle over the allowance is shown in the replay, and never heard.
+- A dog that loses a turn is still sent that turn's view and whistles.
+- The dog starts two squares south of the shepherd, and may cross the pen. The flock starts at the
+  other end, in an area of 9 by 9, so there can be at most 81 sheep.
+- A turn's reply is the first line that begins with its number. Case and extra spaces don't matter,
+  and a line of over 80 bytes is garbled.
+- Other lines are ignored. If no reply comes, the replay shows the first of them as garbled, unless
+  it has an earlier turn's number.
+- Without `--fast`, each turn takes its full time, and a pause for the shepherd takes the whole
+  grace, so that the dog can't tell how long the shepherd thought.
+- Up to 8 KB of each program's standard error is shown for each turn.
+- A sandboxed program gets none of the user's variables, and a PATH of just the system's folders.
+- When the game or the referee ends, both programs are killed, with anything that they started.

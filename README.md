@@ -1,4 +1,105 @@
 # Whistle and Sheepdog
 
-Referees a herding game between a shepherd program, which sees the whole paddock, and a dog program,
-which sees only nearby squares. Only a few whistles can pass between them.
+A herding game for pairs at a coding club. One of you writes the **shepherd**, a program that sees
+the whole paddock but can only whistle. The other writes the **dog**, which can run but sees only
+nearby squares. You have 12 whistles for a whole game, so invent a good code!
+
+This is the referee. It runs both programs on pipes, carries the whistles, and prints a replay.
+
+## Playing
+
+It needs Linux 5.13 or later with Landlock, and Python 3.8 or later for the examples.
+
+    stet build -o tmp/sheepdog
+    tmp/sheepdog play examples/shepherd.py examples/dog.py --seed 20 --fast
+
+The replay has a line and a map for each turn. Here are a few of its lines:
+
+    Seed 20: 6 sheep, 200 turns, 12 whistles.
+    turn 18 | shepherd whistled fall, due on turn 21 | dog ran ne | 0 penned
+    turn 21 | shepherd kept quiet | dog heard fall and ran e | 0 penned
+    Penned 6 of 6 sheep in 109 turns, with 4 whistles.
+    Score: 731
+
+Copy the examples, and try to beat that. Leave out `--fast` to watch the game as it's played, add
+`--no-maps` for just the lines, or add `> replay.txt` to keep it. `play --help` lists the options.
+
+For a contest, leave out `--fast`, and give every pair the same seed that none of them has seen.
+
+The exit code is 0 for a finished game, 1 if a program ended during it, 2 if it couldn't start, and
+3 if the replay couldn't be written.
+
+## The rules
+
+| On the map | |
+|-|-|
+| `.` `#` | Grass, 36 squares by 18, and the fence round it. North is up. |
+| `=` `H` | The pen, which is open on every side, and the shepherd, who stands in its middle |
+| `D` `o` | The dog, and a sheep |
+
+In each turn both programs think at once. Then:
+
+1. **The shepherd may whistle** `high`, `low`, `rise` or `fall`. They mean whatever you agree on.
+   A dog that's up to 7 steps away hears it next turn, one that's 8 to 15 away in two turns, and so
+   on. A diagonal step counts as one. Whistles always arrive in the order blown.
+2. **The dog may take a step** in any of eight directions, unless the fence, a sheep or the shepherd
+   is there.
+3. **Each sheep may take a step,** but never diagonally. Within 2 steps of the dog it flees, by
+   whichever way keeps it nearest the middle of the flock. A lone sheep zigzags. Otherwise it
+   grazes, or drifts toward the flock and away from the fence. Only a fleeing sheep goes into the
+   pen, and then it's in for good, and leaves the map.
+
+Each penned sheep scores 100. Pen them all, and you also get 1 for each spare turn and 5 for each
+spare whistle.
+
+## Writing a program
+
+A program is one executable file (`chmod +x`): a script that begins with a `#!` line, or a compiled
+program. It keeps running for the whole game. In each turn it reads a view, up to the line `end`,
+and prints one line: **the turn's number and one word**. Flush it, unless you're using Python.
+
+    The shepherd reads                        The dog reads
+    turn 2                                    turn 2
+    whistles 11                               heard rise
+    delay 1                                   ..===..
+    ######################################    ..=H=..
+    #....................................#    ..===..
+    (18 more rows)                            ...D...
+    end                                       .......
+                                              .......
+                                              .......
+                                              end
+
+- **The shepherd** is told how many whistles are left, and how many turns one would take now. It
+  replies `2 high`, `2 low`, `2 rise`, `2 fall` or `2 quiet`.
+- **The dog** is told the whistles that have just reached it, if any, and sees 3 steps each way. It
+  replies `2 n`, `2 ne`, `2 e`, `2 se`, `2 s`, `2 sw`, `2 w`, `2 nw` or `2 stay`.
+
+You have 200 ms for each reply (`--time`), and 2 s more for the first (`--grace`). A slow or garbled
+reply loses that turn, so the shepherd keeps quiet or the dog stays. The game then pauses for up to
+2 s to let you catch up. To debug, print to standard error, which is shown after each turn.
+
+Each program runs in a sandbox. It can read its own file and the system's programs and libraries,
+but it can't write files, open sockets, send signals or start other programs. For a language that
+needs more, use `--no-sandbox`, but only with programs that you trust.
+
+The sandbox stops the easy cheats. A determined pair could still signal by locking a system file,
+by loading the machine or by losing turns on purpose, so read the winners' code.
+
+## What's proved, and what's tested
+
+Proved:
+- The dog's view depends only on the turn, the whistles that it has just heard and the squares
+  within 3 steps. Writing that view as text and sending it are only tested.
+- The dog hears only the shepherd's whistles, in the order blown, each once, never early, and never
+  more than the game allows. The delay grows with distance.
+- A reply counts only if it has this turn's number, and came before the turn was closed. A lost turn
+  moves no dog and spends no whistle. Reading the number and closing on time are only tested.
+- Loose and penned sheep always add up to the flock, and no two animals share a square. A
+  frightened sheep never steps toward the dog, and a calm one never steps into the pen.
+
+The compiler checks that the game's rules can't reach a clock, a file or any randomness but the
+seed's, so the same seed and moves always give the same sheep and score.
+
+Only tested: bunching, the score, the replay, the timing, the sandbox, and that no program is left
+running. The tests in src/ use simulated time, and the scripts in test/ use real processes.
