@@ -96,7 +96,8 @@ Proved:
 - A reply counts only if it has this turn's number, and came before the turn was closed. A lost turn
   moves no dog and spends no whistle. Reading the number and closing on time are only tested.
 - Loose and penned sheep always add up to the flock, and no two animals share a square. A
-  frightened sheep never steps toward the dog, and a calm one never steps into the pen.
+  frightened sheep never chooses a step toward the dog, nor a calm one a step into the pen. That
+  each sheep then takes its step, and is counted when it reaches the pen, is only tested.
 
 The compiler checks that the game's rules can't reach a clock, a file or any randomness but the
 seed's, so the same seed and moves always give the same sheep and score.
