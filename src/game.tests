@@ -1,3 +1,5 @@
+import crc
+
 fn game_with(seed: u64) -> Game { Game(Setup { seed, sheep: 1, turns: 200, whistles: 3 }) }
 
 // A dog that sees everything: it runs to the far side of the first sheep from the pen.
@@ -51,4 +53,50 @@ test "a whistle's delay depends on where the dog was when it was blown" {
   expect game.play(:rise, :stay).whistling == :blown(:rise, 12) and game.heard == [:low]
   expect game.play(:fall, :stay).whistling == :refused(:fall) and game.heard == [:rise]
   expect game.play(none, :stay).whistling == :quiet and game.heard.is_empty()
+}
+
+// Clubs save seeds, so the rest of this file pins the games that they give. If one of these tests
+// fails, saved seeds have changed. Mend the code, and don't record the game again.
+
+// Where the dog and the loose sheep are, in the order that they'd be read from the map.
+fn positions(game: Game) -> Text {
+  flock = game.paddock.sheep.sorted_by(square => (square.y, square.x))
+  squares = flock.map(square => " {square.x},{square.y}").join("")
+  "dog {game.paddock.dog.x},{game.paddock.dog.y} | sheep{squares}"
+}
+
+// README.md's game. Each line has a turn's number, its two replies, and the positions after it.
+const seed_20: [u8] = embed "golden/seed-20.txt"
+
+test "the sheep of seed 20 go where they always have, turn by turn" {
+  var game = Game(Setup { seed: 20, sheep: 6, turns: 200, whistles: 12 })
+  for line in seed_20.utf8_lossy().lines() {
+    [_, whistle, word, ..] = line.words().list() else panic("a line has two replies")
+    move = Move.from_name(word) else panic("the dog's reply is a move")
+    _ = game.play(Whistle.from_name(whistle), move)
+    expect "{game.turns_played} {whistle} {word} | {positions(game)}" == line
+  }
+
+  expect game.is_over() and game.score() == 731
+}
+
+// A checksum of the pen's place, every turn's positions and the score, for a dog that herds.
+fn fingerprint(seed: u64, sheep: FlockSize) -> u32 {
+  var game = Game(Setup { seed, sheep, turns: 100, whistles: 3 })
+  var history = "pen {game.paddock.shepherd.x},{game.paddock.shepherd.y} | {positions(game)}\n"
+  while not game.is_over() {
+    _ = game.play(none, herding_move(game))
+    history.add("{positions(game)}\n")
+  }
+
+  crc.crc32(0, "{history}{game.score()}")
+}
+
+test fingerprint {
+  0, 1                      => 4134007720
+  1, 2                      => 473599767
+  2, 6                      => 782823841
+  3, 6                      => 3121939069
+  999_999_999, 20           => 1996590474
+  0xffff_ffff_ffff_ffff, 81 => 2127532232
 }

@@ -5,7 +5,8 @@ import re
 import subprocess
 from pathlib import Path
 
-EXAMPLES = Path(__file__).resolve().parent.parent / "examples"
+PROJECT = Path(__file__).resolve().parent.parent
+EXAMPLES = PROJECT / "examples"
 
 
 def play(*options):
@@ -57,3 +58,11 @@ check_replay(play("--seed", str(2**64 - 1), "--sheep", "81"), flock=81)
 # A game with a random seed can be played again from the seed that it prints.
 first = play()
 assert play("--seed", re.match(r"Seed (\d+):", first)[1]) == first, first.splitlines()[0]
+
+# README.md's example prints the lines that it says, in that order.
+readme = (PROJECT / "README.md").read_text()
+[seed] = re.findall(r"play examples/shepherd.py examples/dog.py --seed (\d+) --fast\n", readme)
+[excerpt] = re.findall(r"a few of its lines:\n\n((?:    .*\n)+)", readme)
+quoted = [line.strip() for line in excerpt.splitlines()]
+printed = [line for line in play("--seed", seed).splitlines() if line in quoted]
+assert printed == quoted and quoted[-1] == "Score: 731", printed
