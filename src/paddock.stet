@@ -32,8 +32,9 @@ pub fn Paddock.add_sheep(edit self, square: Square) {
 
 // Puts the pen and the dog toward one end of the paddock, and the flock toward the other.
 pub fn lay_out(flock_size: FlockSize, edit rng: random.Rng) -> Paddock {
-  west = Square { x: rng.between(4, 11), y: rng.between(4, 13) }
-  east = Square { x: rng.between(24, 31), y: rng.between(4, 13) }
+  // `random` promises that `below` gives the same numbers in every release, but not `between`.
+  west = Square { x: 4 + rng.below(8), y: 4 + rng.below(10) }
+  east = Square { x: 24 + rng.below(8), y: 4 + rng.below(10) }
   (shepherd, flock) = if rng.below(2) == 0 { (west, east) } else { (east, west) }
 
   var places = List<Square>()
