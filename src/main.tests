@@ -30,14 +30,24 @@ fn install(name: Str, script: Script) {
   Exec.register("/proc/self/exe", script, ["sandbox", "./{name}"])
 }
 
-fn run_game(shepherd: Script, dog: Script, options: Str) -> CommandResult {
+fn run_game(shepherd: Script, dog: Script, options: Str, turns: Int = 3) -> CommandResult {
   install("shepherd", shepherd)
   install("dog", dog)
-  run_command("play shepherd dog --seed 1 --turns 3 --no-maps {options}")
+  run_command("play shepherd dog --seed 1 --turns {turns} --no-maps {options}")
 }
 
 fn with_game(shepherd: Script, dog: Script, options: Str, check: fn(CommandResult)) {
   scenarios.run(main, autostart: false, () => check(run_game(shepherd, dog, options)))
+}
+
+fn with_long_game(
+  turns: Int,
+  shepherd: Script,
+  dog: Script,
+  options: Str,
+  check: fn(CommandResult),
+) {
+  scenarios.run(main, autostart: false, () => check(run_game(shepherd, dog, options, turns)))
 }
 
 // One column of the replay, with a comma between turns.
@@ -112,6 +122,40 @@ test "the game pauses only once for a program that's stuck" {
     expect column(result, 1).count("too slow") == 3
     expect column(result, 2) == "dog ran s, dog ran e, dog ran w"
     expect Clock.monotonic() - began < 2s + 2s + 4 * 200ms
+  })
+}
+
+// A program that gives the same word on every turn, after thinking for each of these times.
+fn taking(word: Str, times: [Duration]) -> Script {
+  program(List.filled_by(times.size, i => [:sleep(times[i]), :stdout("{i + 1} {word}\n")]))
+}
+
+// The numbers of the turns that one column of the replay shows as lost.
+fn lost_turns(result: CommandResult, index: Int) -> List<Int> {
+  cells = result.stdout.lines().filter_map(line => line.split('|').get(index))
+  List.filled_by(cells.size, i => i + 1).filter(turn => cells[turn - 1].contains("lost the turn"))
+}
+
+// Turn 2 takes the reply time, the whole pause, two more turns, and half of a third.
+const long_stall = 200ms + 2s + 500ms
+
+test "a dog that has fallen behind is still sent every whistle, once and in order" {
+  dog = taking("stay", [0s, long_stall, 0s, 0s, 0s, 0s, 0s])
+  with_long_game(7, saying("high low rise fall low high quiet"), dog, "", result => {
+    expect lost_turns(result, 2) == [2, 3, 4]
+    expect Exec.stdin_of(1).lines().filter(line => line.starts_with("heard")).join(", ")
+      == "heard, heard high, heard low, heard rise, heard fall, heard low, heard high"
+  })
+}
+
+test "a program that has caught up gets its pause again" {
+  // The second stall would last for four turns if the game didn't pause.
+  times: List<Duration> = [0s, long_stall, 0s, 0s, 0s, 900ms, 0s, 0s]
+  prompt = List.filled(8, 0s)
+  (shepherd, dog, index) = each((times, prompt, 1), (prompt, times, 2))
+  with_long_game(8, taking("quiet", shepherd), taking("stay", dog), each("", "--fast"), result => {
+    expect lost_turns(result, index) == [2, 3, 4, 6]
+    expect lost_turns(result, 3 - index).is_empty()
   })
 }
 

@@ -1,6 +1,7 @@
 #!/usr/bin/env python3
 """Plays real programs that stall, flood, stop reading and crash."""
 import fcntl
+import re
 import signal
 import subprocess
 from harness import column, command, expect, install, play, player
@@ -35,7 +36,31 @@ for closing in ["", "<&- >&- 2>&-"]:
     install("shepherd", f"#!/bin/sh\nexec sleep 60 {closing}\n")
     expect(column(play("--turns 300 --time 1ms --grace 0s"), 1), [f"shepherd {SLOW}"] * 300)
 
+# A dog that's behind by more views than its pipe holds still gets all that the replay says it heard.
+# It sleeps until 1,200 whistles have been blown, and quits once it has read that far.
+player("shepherd", """
+    if view[0] == 'whistles 0' and not os.path.islink('last-turn'):
+        os.symlink(str(turn), 'last-turn')
+    print(turn, ['high', 'low', 'rise', 'fall'][turn % 4])
+""")
+player("dog", """
+    while not os.path.islink('last-turn'):
+        time.sleep(0.05)
+    with open('heard', 'a') as log:
+        print(view[0], file=log)
+    if turn == int(os.readlink('last-turn')):
+        sys.exit()
+""")
+result = play(f"--no-sandbox --turns {10**9} --whistles 1200 --time 5ms --grace 0s", exit_code=1)
+with open("heard") as log:
+    received = [line.split()[1:] for line in log]
+shown = [re.findall(r"heard (\w+)", cell) for cell in column(result, 2)]
+expect(sum(received, []), re.findall(r"whistled (\w+)", result.stdout))
+expect(received[:len(shown)], shown[:len(received)])
+expect(len(sum(received, [])), 1200)
+
 # A crash ends the game, and its author gets to see why.
+player("dog", "print(turn, 'stay')")
 player("shepherd", "print(turn, ['low'][turn - 1])")
 result = play("--fast --time 30s", exit_code=1)
 assert "stopped on turn 2, because the shepherd exited with code 1." in result.stdout, result
