@@ -3,7 +3,11 @@
 ## Open questions
 - **How long may a slow reply take, and still lose only one turn?** The game pauses for up to
   `--grace` (2 s). A program that's still busy after that loses each further turn that it misses,
-  and gets no more pauses until it has answered a turn in time.
+  and gets no more pauses until it has caught up, by replying to a turn before the next one starts.
+- **Is a program that prints only junk garbled, or still busy?** The referee can't tell, so it pauses
+  for the first such turn, and not for those that follow. If the program then runs out of time
+  without printing any, it's taken to be slow, and gets its pause. But if it prints junk in that turn
+  too, and then a slow reply, that reply can lose more than one turn.
 - **Should a slow shepherd pay a whistle too?** The dog can notice the pause, so being late on purpose
   is a free signal, though the replay shows it. The spec says that it loses one turn, so that's all
   that it costs.

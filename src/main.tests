@@ -168,6 +168,23 @@ test "a garbled reply loses one turn" {
   })
 }
 
+test "a slow reply loses one turn, even just after a garbled one that had no number" {
+  junk: List<ScriptStep> = each([:stdout("e\n")], [:stdout("2 e")], [:sleep(300ms), :stdout("e\n")])
+  dog = program([[:stdout("1 s\n")], junk, [:sleep(900ms), :stdout("3 e\n")], [:stdout("4 w\n")]])
+  with_long_game(4, saying("quiet quiet quiet quiet"), dog, "", result => {
+    expect lost_turns(result, 2) == [2, 3]
+  })
+}
+
+test "the game pauses only once for a program that always leaves out the number" {
+  began = Clock.monotonic()
+  dog = program(List.filled_by(5, _ => [:stdout("e\n")]))
+  with_long_game(5, saying("quiet quiet quiet quiet quiet"), dog, "", result => {
+    expect lost_turns(result, 2) == [1, 2, 3, 4, 5]
+    expect Clock.monotonic() - began < 2s + 2s + 6 * 200ms
+  })
+}
+
 // How long a game takes if the shepherd thinks for this long on turn 2.
 fn game_time(thinking: Duration, options: Str) -> Duration {
   shepherd =

@@ -27,6 +27,8 @@ pub type Player {
   ending: exec.ExitStatus? = none,
   // It hadn't replied to the last turn when the game went on, so it may be stuck for good.
   is_behind: Bool = false,
+  // It printed junk in the last turn, which may have been meant as its reply.
+  printed_junk: Bool = false,
 }
 
 // Dropping this kills both programs, and anything that they started.
@@ -60,6 +62,14 @@ fn Player.is_thinking(self) -> Bool { not @inbox.has_reply and @ending is none }
 
 fn Player.is_owed_a_pause(self) -> Bool { @is_thinking() and not @is_behind }
 
+fn Player.close_turn(edit self) {
+  @inbox.close()
+
+  // A program that printed junk in place of its last reply, and has printed none this time, wasn't
+  // stuck. It garbled one reply and is slow with the next, so it's owed a pause for that one too.
+  if @printed_junk and not @inbox.has_junk() { @is_behind = false }
+}
+
 // Sends both views at once, and leaves what came back in each player's inbox.
 pub fn Players.ask(edit self, turn: Int, shepherd_view: Str, dog_view: DogView, timing: Timing) {
   for role in Role.all {
@@ -73,9 +83,12 @@ pub fn Players.ask(edit self, turn: Int, shepherd_view: Str, dog_view: DogView, 
 
   limit = if turn == 1 { timing.reply + timing.grace } else { timing.reply }
   @wait_for_replies(limit, timing.is_steady)
-  for role in Role.all { @of(role).inbox.close() }
+  for role in Role.all { @of(role).close_turn() }
   @pause_for_slow_replies(timing)
-  for role in Role.all { @of(role).is_behind = not @of(role).inbox.has_reply }
+  for role in Role.all {
+    @of(role).is_behind = not @of(role).inbox.has_reply
+    @of(role).printed_junk = @of(role).inbox.has_junk()
+  }
 }
 
 fn Players.wait_for_replies(edit self, limit: Duration, is_steady: Bool) {

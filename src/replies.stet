@@ -18,6 +18,8 @@ pub type Inbox {
   reply: List<u8>? = none,
   // The first line that belongs to no turn so far. It explains a turn that gets no reply.
   stray: List<u8>? = none,
+  // Whether such a line has come, in time or not.
+  has_stray: Bool = false,
 }
   claim if @reply is some(line) { turn_of(line) == @turn }
 
@@ -57,8 +59,13 @@ fn Inbox.receive_line(edit self, take line: List<u8>) {
   }
 
   is_old_reply = number is some(earlier) and 1 <= earlier < @turn
-  if @is_open and @stray is none and not is_old_reply { @stray = line }
+  if is_old_reply { return }
+  if @is_open and @stray is none { @stray = line }
+  @has_stray = true
 }
+
+// Whether the program has printed something that's no turn's reply, even half a line.
+pub fn Inbox.has_junk(self) -> Bool { @has_stray or not @unfinished.is_empty() }
 
 fn turn_of(line: [u8]) -> Int? { (try line.words().first()).to_int() }
 
