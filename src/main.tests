@@ -1,6 +1,9 @@
 // These tests run the real main against scripted programs, in simulated time.
 import exec { Script, ScriptStep }
 import server/scenarios { CommandResult, run_command, write_file }
+import ./grid { Move }
+import ./model { Plan }
+import ./whistles { Whistle }
 
 with scenarios
 
@@ -229,4 +232,60 @@ test "an option that's out of range is refused before anything runs" {
   with_game(saying(""), saying(""), option, result => {
     expect result.exit_code == 2 and Exec.calls.is_empty()
   })
+}
+
+type Plans = List<Plan> where it.size <= 12
+type Allowance = Int where 0 <= it <= 12
+
+// The dog first runs west from the pen, to just short of where whistles start to take longer.
+table Outing | turns: Int {
+  near       | 1
+  middling   | 7
+  far        | 15
+  farthest   | 23
+}
+
+fn check_against_model(outing: Outing, later: [Plan], allowance: Allowance, options: Str) {
+  run_west = Plan { shepherd: :prompt, whistle: none, dog: :prompt, move: :w }
+  plans = List.filled(outing.turns, run_west) + later
+  var shepherd = List<List<ScriptStep>>(), dog = List<List<ScriptStep>>()
+  for i, plan in plans {
+    shepherd.push(plan.shepherd.steps(i + 1, plan.shepherd_word()))
+    dog.push(plan.dog.steps(i + 1, plan.move.name))
+  }
+
+  all_options = "--whistles {allowance} {options}"
+  with_long_game(plans.size, program(shepherd), program(dog), all_options, result => {
+    shown = result.stdout.lines().filter(line => line.starts_with("turn ")).map(line => copy line)
+    expect result.exit_code == 0 and shown.size == plans.size
+
+    expected = model.transcript(
+      Setup { seed: 1, sheep: 6, turns: plans.size, whistles: allowance },
+      plans,
+      shown,
+    )
+    expect shown == expected.lines
+    expect Exec.stdin_of(0) == expected.to_shepherd
+    expect Exec.stdin_of(1) == expected.to_dog
+  })
+}
+
+test "the replay and both programs' views agree with a plain model" (
+  outing: Outing,
+  plans: Plans,
+  allowance: Allowance,
+  is_fast: Bool,
+) {
+  check_against_model(outing, plans, allowance, if is_fast { "--fast" } else { "" })
+}
+
+test "they also agree as the dog runs out to each delay and back, with a whistle on every turn" {
+  moves = List.filled(3, Move.w) + List.filled(6, Move.e)
+  plans = List.filled_by(moves.size, i => {
+    Plan { shepherd: :prompt, whistle: Whistle.all[i % 4], dog: :prompt, move: moves[i] }
+  })
+
+  outing = each(Outing.all)
+  check_against_model(outing, plans, 12, "")
+  expect Exec.stdin_of(0).contains("\ndelay {Int(outing) + 1}\n")
 }
