@@ -23,6 +23,14 @@ pub type Game {
 }
   claim @air.allowed == @setup.whistles
   claim @paddock.sheep.size + @paddock.penned == @setup.sheep
+  // The dog can't run fast enough for a whistle to catch up with an earlier one and be held back.
+  claim every earlier in @air.blown { earlier.due <= @turns_played + 1 + delay_in(@paddock) }
+
+// README.md's rule for how many turns a whistle takes, worked out apart from the code.
+pub spec fn delay_in(field: Paddock) -> Int {
+  (east, south) = (field.dog.x - field.shepherd.x, field.dog.y - field.shepherd.y)
+  1 + max(east.abs(), south.abs()) / 8
+}
 
 // What came of the shepherd's turn. A whistle is refused if there are none left.
 pub type Whistling = quiet | blown(Whistle, due: Int) | refused(Whistle)
@@ -57,7 +65,7 @@ pub fn Game.play(edit self, whistle: Whistle?, move: Move) -> Outcome uses nothi
       whistle == kind and @air.blown == old @air.blown and @air.blown.size == @setup.whistles
     :blown(kind, due) => whistle == kind
       and @air.blown == old @air.blown + [whistles.Blown { whistle: kind, due }]
-      and due >= @turns_played + whistles.delay((old @paddock.shepherd).steps_to(old @paddock.dog))
+      and due == @turns_played + delay_in(old @paddock)
   }
 
   // The dog hears next just the whistles that have come due, in the order blown.

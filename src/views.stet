@@ -1,9 +1,14 @@
 // The messages that the two programs are sent at the start of each turn.
-import ./game { Game }
+import ./game { Game, delay_in }
 import ./maps { Tile }
 import ./whistles { Whistle }
 
 pub fn for_shepherd(game: Game) -> Text {
+  // The delay is the one that `Game.play` claims for a whistle that's blown in this turn.
+  claim result
+    == "turn {game.turns_played + 1}\nwhistles {game.setup.whistles - game.air.blown.size}\n"
+      + "delay {delay_in(game.paddock)}\n{maps.whole(game.paddock)}end\n"
+
   delay = whistles.delay(game.paddock.shepherd.steps_to(game.paddock.dog))
   "turn {game.turn()}\nwhistles {game.air.whistles_left()}\ndelay {delay}\n{maps.whole(game.paddock)}end\n"
 }
