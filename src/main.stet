@@ -1,3 +1,4 @@
+import children { Children }
 import cli
 import io
 import ./game { Setup, Turns }
@@ -5,6 +6,11 @@ import ./launch
 import ./paddock { FlockSize }
 import ./players { Players, Timing }
 import ./referee
+
+// There's no other way to write to either program.
+claim never uses Children.send except [Players.ask]
+claim never uses network.io except [Children.add, Children.wait]
+claim never uses Players.ask except [referee.run]
 
 // Referees a herding game between a shepherd program and a dog program.
 type Sheepdog =

@@ -72,6 +72,17 @@ fn Player.close_turn(edit self) {
 
 // Sends both views at once, and leaves what came back in each player's inbox.
 pub fn Players.ask(edit self, turn: Int, shepherd_view: Str, dog_view: DogView, timing: Timing) {
+  // Each program is sent its own view, whole and once, even if it's behind, and nothing else.
+  claim before Children<Role>.send(_, role, bytes) {
+    bytes == if role is :dog { dog_view.message().bytes } else { shepherd_view.bytes }
+  }
+
+  claim Children<Role>.send(key: :dog) called and Children<Role>.send(key: :shepherd) called
+  claim Children<Role>.send.calls.size == 2
+
+  // What's left in the inboxes is for this turn.
+  claim @shepherd.inbox.turn == turn and @dog.inbox.turn == turn
+
   for role in Role.all {
     @of(role).inbox = Inbox(turn)
     @of(role).chatter = Chatter()

@@ -5,13 +5,38 @@ import ./game { Game, Setup }
 import ./maps
 import ./players { Players, Role, Timing }
 import ./replay
+import ./replies { Inbox }
 import ./views
 
 // Returns false if the game was cut short because a program ended.
 pub fn run(setup: Setup, take players: Players, timing: Timing, shows_maps: Bool) -> Bool {
+  // The programs are asked once for each turn, with the views of the game as it stands then.
+  claim before Players.ask(_, turn, _, _, _) { turn == Players.ask.calls.size + 1 }
+  claim before Players.ask(_, turn, shepherd_view, _, _) {
+    last views.for_shepherd(seen) returned view and view == shepherd_view and seen.turn() == turn
+  }
+
+  claim before Players.ask(_, turn, _, dog_view, _) {
+    last views.for_dog(seen) returned view and view == dog_view and seen.turn() == turn
+  }
+
+  // A turn is only played after it has been asked for, and with the replies to that turn.
+  claim before replay.play_turn(played, _, _) { played.turn() == Players.ask.calls.size }
+  claim before replay.play_turn(played, shepherd, _) {
+    last Inbox.shepherd_answer(inbox) returned answer
+      and answer == shepherd
+      and inbox.turn == played.turn()
+  }
+
+  claim before replay.play_turn(played, _, dog) {
+    last Inbox.dog_answer(inbox) returned answer and answer == dog and inbox.turn == played.turn()
+  }
+
   var game = Game(setup), quits = ""
   print_frame(replay.opening(setup), game, shows_maps)
   while not game.is_over() {
+    invariant game.turns_played == Players.ask.calls.size
+
     players.ask(game.turn(), views.for_shepherd(game), views.for_dog(game), timing)
     print_chatter(players)
     quits = describe_quits(players, game.turn())
