@@ -22,6 +22,7 @@ pub type Game {
   rng: random.Rng,
 }
   claim @air.allowed == @setup.whistles
+  claim @turns_played <= @setup.turns
   claim @paddock.sheep.size + @paddock.penned == @setup.sheep
   // The dog can't run fast enough for a whistle to catch up with an earlier one and be held back.
   claim every earlier in @air.blown { earlier.due <= @turns_played + 1 + delay_in(@paddock) }
@@ -68,6 +69,15 @@ pub fn Game.play(edit self, whistle: Whistle?, move: Move) -> Outcome uses nothi
       and due == @turns_played + delay_in(old @paddock)
   }
 
+  // The dog takes the step that it asked for unless something is in the way.
+  claim result.is_dog_blocked == not (old @paddock).lets_dog_go(move)
+  claim if result.is_dog_blocked {
+    @paddock.dog == old @paddock.dog
+  } else {
+    @paddock.dog.x == old @paddock.dog.x + move.east
+      and @paddock.dog.y == old @paddock.dog.y + move.south
+  }
+
   // The dog hears next just the whistles that have come due, in the order blown.
   claim @air.heard_count == old @air.heard_count + @heard.size
   claim every i in 0..@heard.size { @heard[i] == @air.blown[old @air.heard_count + i].whistle }
@@ -94,7 +104,21 @@ pub fn Game.play(edit self, whistle: Whistle?, move: Move) -> Outcome uses nothi
 
 // Spare turns and whistles only count once every sheep is in, so giving up earns nothing.
 pub fn Game.score(self) -> Int {
+  claim result
+    == if @paddock.penned < @setup.sheep {
+      100 * @paddock.penned
+    } else {
+      100 * @setup.sheep + (@setup.turns - @turns_played) + 5 * (@setup.whistles - @air.blown.size)
+    }
+
   points = @paddock.penned * points_per_sheep
   if not @paddock.sheep.is_empty() { return points }
   points + (@setup.turns - @turns_played) + @air.whistles_left() * points_per_spare_whistle
+}
+
+// No saving of turns or whistles makes up for a sheep, so a pair never gains by leaving one out.
+pub proof fn more_sheep_always_win(winner: Game, loser: Game) {
+  require winner.setup == loser.setup, winner.paddock.penned > loser.paddock.penned
+
+  claim winner.score() > loser.score()
 }

@@ -16,13 +16,18 @@ pub type Paddock {
   pub readonly sheep: List<Square> = [],
   pub readonly penned: Size = 0,
 }
-  // No two animals share a square.
+  // No two animals share a square, and none stands on the shepherd.
   claim not @sheep.has(@dog)
+  claim @dog != @shepherd and not @sheep.has(@shepherd)
   claim every i in 0..@sheep.size {
     every j in 0..i { @sheep[i] != @sheep[j] }
   }
 
-pub fn Paddock.new(shepherd: Square, dog: Square) -> Paddock { Paddock { shepherd, dog } }
+pub fn Paddock.new(shepherd: Square, dog: Square) -> Paddock {
+  require dog != shepherd
+
+  Paddock { shepherd, dog }
+}
 
 pub fn Paddock.add_sheep(edit self, square: Square) {
   require @is_free(square)
@@ -55,9 +60,16 @@ pub fn Paddock.is_free(self, square: Square) -> Bool {
   square != @shepherd and square != @dog and not @sheep.has(square)
 }
 
+// README.md's rule for the dog's step, worked out apart from `move_dog`.
+pub spec fn Paddock.lets_dog_go(self, move: Move) -> Bool {
+  (x, y) = (@dog.x + move.east, @dog.y + move.south)
+  0 <= x < 36 and 0 <= y < 18 and Square { x, y } != @shepherd and not @sheep.has(Square { x, y })
+}
+
 // Returns false if the fence, a sheep or the shepherd is in the way, and the dog then stays put.
 pub fn Paddock.move_dog(edit self, move: Move) -> Bool {
   claim if result { (old @dog).after(move) == @dog } else { @dog == old @dog }
+  claim result == (old self).lets_dog_go(move)
   claim @sheep == old @sheep
 
   if move is :stay { return true }
