@@ -24,6 +24,7 @@ pub type Game {
   claim @air.allowed == @setup.whistles
   claim @turns_played <= @setup.turns
   claim @paddock.sheep.size + @paddock.penned == @setup.sheep
+  claim every square in @paddock.sheep { not @paddock.is_pen(square) }
   // The dog can't run fast enough for a whistle to catch up with an earlier one and be held back.
   claim every earlier in @air.blown { earlier.due <= @turns_played + 1 + delay_in(@paddock) }
 

@@ -86,10 +86,30 @@ pub fn Paddock.move_sheep(edit self, edit rng: random.Rng) {
   claim @penned >= old @penned
   claim @dog == old @dog
 
+  // A sheep that reaches the pen is counted at once, and none goes farther than one step.
+  claim every square in @sheep { not @is_pen(square) }
+  claim every square in @sheep {
+    any start in old @sheep { square.squared_distance(start) <= 1 }
+  }
+
+  // A point has to be earned: it takes a sheep that was beside the pen, with the dog near it.
+  claim if (old @sheep).all(start => not @is_pen(start)) {
+    @penned - old @penned
+      <= (old @sheep).count(start => start.steps_to(@shepherd) == 2 and start.steps_to(@dog) <= 2)
+  }
+
   if @sheep.is_empty() { return }
   middle = grid.middle_of(@sheep)
   count = @sheep.size
   for i in 0..count {
+    invariant every j in i..count { @sheep[j] == (old @sheep)[j] }
+    invariant every j in 0..i { @sheep[j].squared_distance((old @sheep)[j]) <= 1 }
+    invariant if (old @sheep).all(start => not @is_pen(start)) {
+      @sheep.count(square => @is_pen(square)) <= (old @sheep)[..i].count(
+        start => start.steps_to(@shepherd) == 2 and start.steps_to(@dog) <= 2
+      )
+    }
+
     @sheep[i] = sheep_rules.next_square(self, @sheep[i], middle, edit rng)
   }
 
