@@ -51,6 +51,13 @@ pub fn Inbox.receive(edit self, bytes: [u8]) {
 }
 
 fn Inbox.receive_line(edit self, take line: List<u8>) {
+  // The first line with this turn's number is kept, if it's in time, and no other is.
+  claim if old @is_open and old @reply is none and turn_of(old line) == @turn {
+    @reply == old line and @has_reply
+  } else {
+    @reply == old @reply
+  }
+
   number = turn_of(line)
   if number == @turn {
     if @is_open and @reply is none { @reply = line }
@@ -78,6 +85,8 @@ fn word_of(line: [u8]) -> Text? {
 
 fn Inbox.word(self) -> Text? { word_of(try @reply) }
 
+pub spec fn Inbox.says(self, word: Str) -> Bool { @reply is some(line) and word_of(line) == word }
+
 // Why a turn with no usable reply was lost.
 fn Inbox.lost<T>(self) -> Answer<T> {
   if @reply is some(line) { return :garbled(line.utf8_lossy()) }
@@ -87,6 +96,7 @@ fn Inbox.lost<T>(self) -> Answer<T> {
 
 pub fn Inbox.dog_answer(self) -> Answer<Move> {
   claim if result is :given(_) { @reply is some(line) and turn_of(line) == @turn }
+  claim every choice: Move { (result == :given(choice)) == @says(choice.name) }
 
   if @word() is some(word) and Move.from_name(word) is some(move) { :given(move) } else { @lost() }
 }
@@ -94,6 +104,8 @@ pub fn Inbox.dog_answer(self) -> Answer<Move> {
 // The whistle is none if the shepherd chose to keep quiet.
 pub fn Inbox.shepherd_answer(self) -> Answer<Whistle?> {
   claim if result is :given(_) { @reply is some(line) and turn_of(line) == @turn }
+  claim every choice: Whistle { (result == :given(choice)) == @says(choice.name) }
+  claim (result == :given(none)) == @says("quiet")
 
   word = @word() else return @lost()
   if word == "quiet" { return :given(none) }

@@ -59,3 +59,57 @@ test "a reply is found after any other bytes, however the pipe splits them" (
   for chunk in bytes.chunks(Int(size) + 1) { inbox.receive(chunk) }
   expect inbox.dog_answer() == :given(:sw)
 }
+
+test "a line of 80 bytes counts, and one of 81 doesn't" {
+  expect on_turn_7("7 n".pad_end(80) + "\n").dog_answer() == :given(:n)
+  expect on_turn_7("7 n".pad_end(81) + "\n").dog_answer() is :garbled(_)
+}
+
+test "no other number is taken for this turn's, however alike they look" {
+  expect on_turn_7(each("17 n\n", "70 n\n", "-7 n\n", "7.0 n\n", "7n\n", "n 7\n")).dog_answer()
+    is :garbled(_)
+}
+
+// The kinds of line that a dog may print during turn 7.
+table Line | text: Str {
+  north    | "7 n"
+  east     | "7 e"
+  unknown  | "7 woof"
+  earlier  | "6 s"
+  later    | "8 w"
+  debug    | "thinking"
+}
+
+fn receive_in_pieces(edit inbox: Inbox, lines: [Line], size: Size) {
+  text = lines.map(line => "{line.text}\n").join("")
+  for piece in text.bytes.chunks(size) { inbox.receive(piece) }
+}
+
+test "any lines, before and after the time is up, give the answer that NOTES.md says" (
+  in_time: List<Line>,
+  late: List<Line>,
+  size: u8,
+) {
+  var inbox = Inbox(7)
+  receive_in_pieces(edit inbox, in_time, Int(size) + 1)
+  inbox.close()
+  receive_in_pieces(edit inbox, late, Int(size) + 1)
+
+  replies = in_time.filter(line => line is :north | :east | :unknown)
+  junk = in_time.filter(line => line is :later | :debug)
+  has_late_reply = late.any(line => line is :north | :east | :unknown)
+  expected: Answer<Move> = match replies.first() {
+    some(:north) => :given(:n)
+    some(:east) => :given(:e)
+    some(line) => :garbled(line.text)
+    none => if not has_late_reply and junk.first() is some(line) {
+      :garbled(line.text)
+    } else {
+      :slow
+    }
+  }
+
+  expect inbox.dog_answer() == expected
+  expect inbox.has_reply == (not replies.is_empty() or has_late_reply)
+  expect inbox.has_junk() == (in_time + late).any(line => line is :later | :debug)
+}
