@@ -1,5 +1,6 @@
 // These tests run the real main against scripted programs, in simulated time.
 import exec { Script, ScriptStep }
+import sim
 import server/scenarios { CommandResult, run_command, write_file }
 import ./grid { Move }
 import ./model { Plan }
@@ -211,6 +212,48 @@ test "the pause for a slow shepherd is always the whole grace" {
 }
 
 test "a fast game never waits out a turn" { expect game_time(70ms, "--fast") < 200ms }
+
+// How long a game of six turns takes, if starting programs and using pipes take no time.
+fn six_turns_time(shepherd: Script, dog: Script, options: Str) -> Duration {
+  sim.set_max_delay(0ms)
+  var taken = 0s
+  scenarios.run(main, autostart: false, () => {
+    began = Clock.monotonic()
+    _ = run_game(shepherd, dog, options, 6)
+    taken = Clock.monotonic() - began
+  })
+
+  taken
+}
+
+// A program that replies at once, except on one turn.
+fn slow_on(turn: Int, time: Duration, word: Str) -> Script {
+  taking(word, List.filled_by(6, i => if i + 1 == turn { time } else { 0s }))
+}
+
+fn prompt(word: Str) -> Script { slow_on(1, 0s, word) }
+
+test "every turn takes its full time, and the first takes the grace as well" {
+  (time, grace) = each((200ms, 2s), (100ms, 0s), (1s, 5s))
+  shepherd = slow_on(each(1..7), 70ms, "low")
+  expect six_turns_time(shepherd, prompt("w"), "--time {time} --grace {grace}") == grace + time * 6
+}
+
+test "any pause but a steady game's for the shepherd ends with the slow reply" {
+  expect six_turns_time(prompt("low"), slow_on(4, 900ms, "w"), "") == 2s + 5 * 200ms + 900ms
+  expect six_turns_time(prompt("low"), slow_on(4, 900ms, "w"), "--fast") == 900ms
+  expect six_turns_time(slow_on(4, 900ms, "low"), prompt("w"), "--fast") == 900ms
+}
+
+test "junk earns a program that's then stuck just one more pause" {
+  dog = program([[:stdout("1 w\n")], [:stdout("w\n")]])
+  expect six_turns_time(prompt("low"), dog, "--fast") == 5 * 200ms + 2 * 2s
+}
+
+test "the game doesn't wait for a program that has ended" {
+  dog = Script { steps: [:read_until("end\n")], code: 1 }
+  expect six_turns_time(prompt("low"), dog, "--fast") == 0s
+}
 
 test "a program that ends stops the game, after its last reply has counted" {
   dog = Script { steps: [:read_until("end\n"), :stdout("1 s\n")], code: 7 }
