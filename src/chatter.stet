@@ -39,3 +39,9 @@ test "a flood is cut short, and says so" {
   for _ in 0..3 { chatter.receive("a".repeat(5000)) }
   expect chatter.lines() is [first, last] and first.size == 8192 and last.contains("left out")
 }
+
+test "exactly 8 KB isn't cut short" {
+  var chatter = Chatter()
+  chatter.receive("a".repeat(8192))
+  expect chatter.lines().size == 1
+}

@@ -263,6 +263,29 @@ test "a program that ends stops the game, after its last reply has counted" {
   })
 }
 
+test "when a program ends, the score so far stands" {
+  shepherd = Script { steps: [:read_until("end\n"), :stdout("1 low\n")], code: 0 }
+  with_game(shepherd, saying("s e w"), "", result => {
+    expect result.exit_code == 1 and result.stdout.lines()[2..].join("\n") == """
+      The game stopped on turn 2, because the shepherd exited with code 0.
+      Penned 0 of 6 sheep in 1 turn, with 1 whistle.
+      Score: 0
+      """
+  })
+}
+
+test "the replay's maps are the ones that the shepherd sees" {
+  scenarios.run(main, autostart: false, () => {
+    install("shepherd", saying("quiet quiet quiet"))
+    install("dog", saying("s e w"))
+    printed = run_command("play shepherd dog --seed 1 --turns 3").stdout
+    rows = printed.lines().filter(line => line.starts_with("#"))
+    expect rows.size == 4 * 20
+    expect rows[..3 * 20].join("\n")
+      == Exec.stdin_of(0).lines().filter(line => line.starts_with("#")).join("\n")
+  })
+}
+
 test "debugging prints are shown with their program's name, and cost nothing" {
   dog = program([[:stderr("1 n\n"), :stdout("1 s\n")], [:stdout("2 e\n")], [:stdout("3 w\n")]])
   with_game(saying("quiet quiet quiet"), dog, "", result => {

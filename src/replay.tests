@@ -18,3 +18,10 @@ test "the replay says what was whistled, heard and done" {
 
     """
 }
+
+test "a whistle that's still on its way when the game ends has been spent" {
+  var played = Game(Setup { seed: 1, sheep: 2, turns: 9, whistles: 1 })
+  for _ in 0..8 { _ = play_turn(edit played, :given(none), :given(:w)) }
+  _ = play_turn(edit played, :given(:low), :given(:stay))
+  expect played.heard.is_empty() and closing(played).contains("with 1 whistle.")
+}

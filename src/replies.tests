@@ -34,7 +34,7 @@ test "neither program can use the other's words" {
 test "only the first line with this turn's number counts" {
   expect on_turn_7("6 s\nthinking\n7 n\n7 e\n").dog_answer() == :given(:n)
   expect on_turn_7("7 woof\n7 e\n").dog_answer() == :garbled("7 woof")
-  expect on_turn_7("6 s\n").dog_answer() == :slow
+  expect on_turn_7("{each(1..7)} s\n").dog_answer() == :slow
 }
 
 test "a long line isn't mistaken for its start or its end" {

@@ -58,6 +58,7 @@ check_replay(play("--seed", str(2**64 - 1), "--sheep", "81"), flock=81)
 # A game with a random seed can be played again from the seed that it prints.
 first = play()
 assert play("--seed", re.match(r"Seed (\d+):", first)[1]) == first, first.splitlines()[0]
+assert len({play("--turns", "1").splitlines()[0] for _ in range(3)}) > 1, "the seed isn't random"
 
 # README.md's example prints the lines that it says, in that order.
 readme = (PROJECT / "README.md").read_text()

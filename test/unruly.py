@@ -66,8 +66,18 @@ result = play("--fast --time 30s", exit_code=1)
 assert "stopped on turn 2, because the shepherd exited with code 1." in result.stdout, result
 assert result.stderr.endswith("shepherd: IndexError: list index out of range\n"), result
 
-# However a game ends, nothing is left running. The dog and its child hold a lock while they live.
+player("shepherd", "os.kill(os.getpid(), 9)")
+result = play("--fast --no-sandbox --time 30s", exit_code=1)
+assert "stopped on turn 1, because the shepherd was killed by signal 9." in result.stdout, result
+
+# A replay that can't be written isn't mistaken for a finished game.
 player("shepherd", "print(turn, 'quiet')")
+with open("/dev/full", "w") as full:
+    result = subprocess.run(command("--fast"), stdout=full, stderr=subprocess.PIPE, text=True)
+expect(result.returncode, 3)
+assert result.stderr.startswith("sheepdog: the replay was lost: "), result
+
+# However a game ends, nothing is left running. The dog and its child hold a lock while they live.
 player("dog", """
     if turn == 1:
         import fcntl
