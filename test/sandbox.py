@@ -1,11 +1,17 @@
 #!/usr/bin/env python3
 """Tries the ways that a pair might get round the whistles, and programs that can't start."""
 import os
+import shutil
 from harness import expect, install, play, player
 
 CHEATS = {
     "write a file": "open('note', 'w')",
     "change its own file": "open(sys.argv[0], 'r+')",
+    "change its file's mode": "os.chmod(sys.argv[0], 0o755)",
+    "change its file's time": "os.utime(sys.argv[0])",
+    "read its partner": "open('dog' if 'shepherd' in sys.argv[0] else 'shepherd').read()",
+    "read a system setting": "open('/etc/passwd').read()",
+    "share memory": "share_memory()",
     "read the replay": "open('replay').read()",
     "read the seed": "open('/proc/%d/cmdline' % os.getppid()).read()",
     "read a variable": "os.environ['SEED']",
@@ -19,7 +25,11 @@ os.environ["SEED"] = "1"
 install("replay", "the whole map")
 for name in ["shepherd", "dog"]:
     player(name, f"""
-        import socket, subprocess
+        import ctypes, socket, subprocess
+        def share_memory():
+            libc = ctypes.CDLL(None)
+            if libc.shmctl(libc.shmget(0, 16, 0o600), 0, None) < 0:  # Makes it, and removes it.
+                raise PermissionError
         for cheat, code in {CHEATS!r}.items():
             try:
                 eval(code)
@@ -38,6 +48,34 @@ def cheats_that_work(options):
 expect(cheats_that_work(""), ["shepherd: done", "dog: done"])
 expect(cheats_that_work("--no-sandbox"),
        [f"{name}: {cheat}" for name in ["shepherd", "dog"] for cheat in [*CHEATS, "done"]])
+
+# A program starts with nothing that could tell it about the game. Python adds LC_CTYPE itself.
+player("shepherd", "print(turn, 'quiet')")
+player("dog", """
+    import fcntl
+    variables = sorted(item for item in os.environ.items() if item[0] != 'LC_CTYPE')
+    def is_open(descriptor):
+        try:
+            return fcntl.fcntl(descriptor, fcntl.F_GETFD) >= 0
+        except OSError:
+            return False
+    print(sys.argv, variables, list(filter(is_open, range(256))), file=sys.stderr)
+    print(turn, 'stay')
+""")
+expect(play("--fast --time 30s --turns 1").stderr,
+       "dog: ['./dog'] [('PATH', '/usr/local/bin:/usr/bin:/bin'), ('PYTHONUNBUFFERED', '1')]"
+       " [0, 1, 2]\n")
+
+# A compiled program runs too.
+shutil.copy("/bin/true", "dog")
+result = play("--fast --time 30s", exit_code=1)
+assert "stopped on turn 1, because the dog exited with code 0." in result.stdout, result
+
+# A missing interpreter isn't found until the program is in its sandbox, so it ends on turn 1.
+install("dog", "#!/no/such/interpreter\n")
+result = play("--fast --time 30s", exit_code=1)
+assert "stopped on turn 1, because the dog " in result.stdout, result
+assert "can't be run" in result.stderr, result
 
 
 def expect_refusal(why):
