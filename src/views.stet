@@ -17,6 +17,8 @@ pub fn for_shepherd(game: Game) -> Text {
 pub type DogView { turn: Int, heard: List<Whistle>, nearby: List<Tile> }
 
 pub fn for_dog(game: Game) -> DogView {
+  claim result.turn == game.turns_played + 1 and result.heard == game.heard
+
   DogView { turn: game.turn(), heard: game.heard, nearby: maps.near_dog(game.paddock) }
 }
 
