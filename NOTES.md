@@ -17,8 +17,9 @@
 ## Rules that must always hold
 1. The dog is told only what's near it and the whistles that have reached it.
 2. The dog hears the shepherd's whistles in the order blown, each once, and never more than the game allows.
-3. A whistle takes longer to reach a dog that's farther away, and is never heard early.
-4. The same seed and moves always give the same sheep and score.
+3. A whistle takes longer to reach a dog that's farther away, and is heard after just the delay that
+   the shepherd was told.
+4. The same seed and moves always give the same sheep and score, in later versions too.
 5. A slow or garbled reply loses one turn, and is never applied to the next.
 6. No sheep is lost or counted twice, and no two animals share a square.
 7. The replay shows what was really whistled, heard and done.
@@ -31,6 +32,7 @@
   other end, in an area of 9 by 9, so there can be at most 81 sheep.
 - A turn's reply is the first line that begins with its number. Case and extra spaces don't matter,
   and a line of over 80 bytes is garbled.
+- Half a line is dropped when the next turn starts, and what follows it is read as a new line.
 - Other lines are ignored. If no reply comes, the replay shows the first of them as garbled, unless
   it has an earlier turn's number.
 - Without `--fast`, each turn takes its full time, and a pause for the shepherd takes the whole

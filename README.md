@@ -27,7 +27,8 @@ Copy the examples, and try to beat that. Leave out `--fast` to watch the game as
 For a contest, leave out `--fast`, and give every pair the same seed that none of them has seen.
 
 The exit code is 0 for a finished game, 1 if a program ended during it, 2 if it couldn't start, and
-3 if the replay couldn't be written.
+3 if the replay couldn't be written. In the sandbox, a program whose `#!` line names a missing
+interpreter counts as ending on turn 1.
 
 ## The rules
 
@@ -89,18 +90,39 @@ by loading the machine or by losing turns on purpose, so read the winners' code.
 ## What's proved, and what's tested
 
 Proved:
-- The dog's view depends only on the turn, the whistles that it has just heard and the squares
-  within 3 steps. Writing that view as text and sending it are only tested.
-- The dog hears only the shepherd's whistles, in the order blown, each once, never early, and never
-  more than the game allows. The delay grows with distance.
-- A reply counts only if it has this turn's number, and came before the turn was closed. A lost turn
-  moves no dog and spends no whistle. Reading the number and closing on time are only tested.
-- Loose and penned sheep always add up to the flock, and no two animals share a square. A
-  frightened sheep never chooses a step toward the dog, nor a calm one a step into the pen. That
-  each sheep then takes its step, and is counted when it reaches the pen, is only tested.
+- **The dog's view** depends only on the turn, the whistles that it has just heard and the squares
+  within 3 steps. In each turn, each program's own view is queued for it once, even if it has fallen
+  behind, and nothing else is. The wording of the dog's view, the drawing of the maps, and getting
+  the queue down the pipe are only tested.
+- **Whistles.** The dog's view has only the shepherd's whistles, in the order blown, each once, and
+  never more than the game allows. Each is due after exactly the `delay` that the shepherd was told,
+  which grows with distance, and is in the view for that turn.
+- **Replies.** A reply counts only if it has this turn's number, and came before the turn was closed.
+  The first such line is kept, and if its word is a move or a whistle, that's carried out, unless the
+  way is blocked or no whistle is left. A lost turn moves no dog and spends no whistle. Splitting
+  the output into lines, numbers and words, telling whose it is, and closing on time are only tested.
+- **Sheep.** Loose and penned sheep always add up to the flock. No two animals share a square, none
+  stands on the shepherd, and no loose sheep is left in the pen. A turn pens no more sheep than were
+  both beside the pen and within 2 steps of the dog. A frightened sheep never chooses a step toward
+  the dog, and only chooses to stand still if it has no step away. A calm one never chooses a step
+  into the pen. That each sheep then takes the step that it chose is only tested.
+- **The score** is as the rules say, and with the same options, more sheep always beat fewer.
+- **The replay's record** of a turn has the real replies, the whistles blown and heard, whether the
+  dog was blocked, and the number penned. Wording and printing it are only tested.
 
 The compiler checks that the game's rules can't reach a clock, a file or any randomness but the
 seed's, so the same seed and moves always give the same sheep and score.
 
-Only tested: bunching, the score, the replay, the timing, the sandbox, and that no program is left
-running. The tests in src/ use simulated time, and the scripts in test/ use real processes.
+Checked as it runs: that no turn is played after the game is over, and that the flock is laid out
+on free squares.
+
+Only tested:
+- That a saved seed still gives the same game after a change to the referee. The example above is
+  pinned turn by turn, in src/golden/, and six more games by their checksums.
+- That a slow or garbled reply loses only one turn. NOTES.md has the cases where it can lose more.
+  Generated games are compared with a plain model, in src/model.tests, for each turn's line in the
+  replay and all that both programs are sent.
+- Bunching, the timing, the exit codes, the sandbox, and that no program is left running.
+
+The tests in src/ use simulated time, and the scripts in test/ use real processes. Nothing tests the
+refusal to play on a Linux without Landlock, or a referee that's itself held up during a turn.
