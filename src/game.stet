@@ -79,6 +79,11 @@ pub fn Game.play(edit self, whistle: Whistle?, move: Move) -> Outcome uses nothi
       and @paddock.dog.y == old @paddock.dog.y + move.south
   }
 
+  // Only a sheep that's beside the pen can score, and only if the dog's step ends near it.
+  claim @paddock.penned - old @paddock.penned <= (old @paddock.sheep).count(start => {
+    start.steps_to(@paddock.shepherd) == 2 and start.steps_to(@paddock.dog) <= 2
+  })
+
   // The dog hears next just the whistles that have come due, in the order blown.
   claim @air.heard_count == old @air.heard_count + @heard.size
   claim every i in 0..@heard.size { @heard[i] == @air.blown[old @air.heard_count + i].whistle }
