@@ -180,6 +180,28 @@ test "a slow reply loses one turn, even just after a garbled one that had no num
   })
 }
 
+test "a slow reply loses one turn, even from a program that prints as it thinks" {
+  dog = program([
+    [:stdout("thinking\n1 s\n")],
+    [:stdout("thinking\ne\n")],
+    [:stdout("thinking\n"), :sleep(900ms), :stdout("3 e\n")],
+    [:stdout("thinking\n4 w\n")],
+  ])
+  with_long_game(4, saying("quiet quiet quiet quiet"), dog, "", result => {
+    expect lost_turns(result, 2) == [2, 3]
+  })
+}
+
+test "a slow reply that's numbered one too high isn't applied to the next turn" {
+  dog = program(List.filled_by(4, i => {
+    [:stdout("thinking\n"), :sleep(250ms), :stdout("{i + 2} e\n")]
+  }))
+
+  with_long_game(4, saying("quiet quiet quiet quiet"), dog, "", result => {
+    expect lost_turns(result, 2) == [1, 2, 3, 4]
+  })
+}
+
 test "the game pauses only once for a program that always leaves out the number" {
   began = Clock.monotonic()
   dog = program(List.filled_by(5, _ => [:stdout("e\n")]))
