@@ -322,6 +322,52 @@ test "an option that's out of range is refused before anything runs" {
   })
 }
 
+type Wording = right | wrong_word | no_number | next_number | no_newline | nonsense
+
+// How a program deals with one turn. Any slow reply here is finished within the grace.
+data Attempt { prints_first: Bool, wording: Wording, pace: Pace }
+type Pace = prompt | slow | slow_midway
+type Attempts = List<Attempt> where it.size <= 8
+
+fn Attempt.steps(self, turn: Int, word: Str) -> List<ScriptStep> {
+  aside = if @prints_first { "thinking\n" } else { "" }
+  reply = match @wording {
+    :right => "{turn} {word}\n"
+    :wrong_word => "{turn} woof\n"
+    :no_number => "{word}\n"
+    :next_number => "{turn + 1} {word}\n"
+    :no_newline => "{turn} {word}"
+    :nonsense => "woof\n"
+  }
+
+  match @pace {
+    :prompt => [:stdout("{aside}{reply}")]
+    :slow => [:stdout(aside), :sleep(300ms), :stdout(reply)]
+    :slow_midway => [:stdout("{aside}{reply[..1]}"), :sleep(2100ms), :stdout(copy reply[1..])]
+  }
+}
+
+test "any run of slow and garbled replies loses those turns, and no others" (
+  drawn: Attempts,
+  is_dog: Bool,
+  is_fast: Bool,
+) {
+  good = Attempt { prints_first: false, wording: :right, pace: :prompt }
+  attempts = List.filled(1, good) + drawn + List.filled(1, good)
+  turns = attempts.size
+  (word, partner_word) = if is_dog { ("w", "quiet") } else { ("quiet", "w") }
+  player = program(List.filled_by(turns, i => attempts[i].steps(i + 1, word)))
+  partner = taking(partner_word, List.filled(turns, 190ms))
+  (shepherd, dog, index) = if is_dog { (partner, player, 2) } else { (player, partner, 1) }
+  with_long_game(turns, shepherd, dog, if is_fast { "--fast" } else { "" }, result => {
+    expect lost_turns(result, index) == List.filled_by(turns, i => i + 1).filter(turn => {
+      attempts[turn - 1].wording is not :right or attempts[turn - 1].pace is not :prompt
+    })
+
+    expect lost_turns(result, 3 - index).is_empty()
+  })
+}
+
 type Plans = List<Plan> where it.size <= 12
 type Allowance = Int where 0 <= it <= 12
 
