@@ -4,10 +4,11 @@
 - **How long may a slow reply take, and still lose only one turn?** The game pauses for up to
   `--grace` (2 s). A program that's still busy after that loses each further turn that it misses,
   and gets no more pauses until it has caught up, by replying to a turn before the next one starts.
-- **Is a program that prints only junk garbled, or still busy?** The referee can't tell, so it pauses
-  for the first such turn, and not for those that follow. If the program then runs out of time
-  without printing any, it's taken to be slow, and gets its pause. But if it prints junk in that turn
-  too, and then a slow reply, that reply can lose more than one turn.
+- **Should the game pause for every missing reply?** It skips the pause for a program that, for the
+  second turn running, prints nothing, or ends with a misnumbered reply such as a bare `ne`. If it was
+  really working on a slow reply, as after a turn that it skipped, that reply loses more than one
+  turn. Always pausing would cure that, but a stuck program's game would take 7 minutes and not 44
+  seconds. One that prints other junk in every turn, and never a reply, does take that long.
 - **Should a slow shepherd pay a whistle too?** The dog can notice the pause, so being late on purpose
   is a free signal, though the replay shows it. The spec says that it loses one turn, so that's all
   that it costs.

@@ -5,7 +5,7 @@ import exec
 import system
 import tasks
 import ./chatter { Chatter }
-import ./replies { Inbox }
+import ./replies { Inbox, Sign }
 import ./views { DogView }
 
 pub type Role = shepherd | dog
@@ -25,10 +25,10 @@ pub type Player {
   pub readonly chatter: Chatter = Chatter(),
   // How the program ended, if it has.
   ending: exec.ExitStatus? = none,
-  // It hadn't replied to the last turn when the game went on, so it may be stuck for good.
-  is_behind: Bool = false,
-  // It printed junk in the last turn, which may have been meant as its reply.
-  printed_junk: Bool = false,
+  // What its output suggested by the end of the last turn, including any pause.
+  last_sign: Sign = :activity,
+  // It has done again what a pause didn't cure: printed nothing, or misnumbered its reply.
+  is_stuck: Bool = false,
 }
 
 // Dropping this kills both programs, and anything that they started.
@@ -60,14 +60,11 @@ pub fn Player.quit(self) -> exec.ExitStatus? {
 
 fn Player.is_thinking(self) -> Bool { not @inbox.has_reply and @ending is none }
 
-fn Player.is_owed_a_pause(self) -> Bool { @is_thinking() and not @is_behind }
+fn Player.is_owed_a_pause(self) -> Bool { @is_thinking() and not @is_stuck }
 
 fn Player.close_turn(edit self) {
   @inbox.close()
-
-  // A program that printed junk in place of its last reply, and has printed none this time, wasn't
-  // stuck. It garbled one reply and is slow with the next, so it's owed a pause for that one too.
-  if @printed_junk and not @inbox.has_junk() { @is_behind = false }
+  @is_stuck = @last_sign is not :activity and @inbox.sign() == @last_sign
 }
 
 // Sends both views at once, and leaves what came back in each player's inbox.
@@ -96,10 +93,7 @@ pub fn Players.ask(edit self, turn: Int, shepherd_view: Str, dog_view: DogView, 
   @wait_for_replies(limit, timing.is_steady)
   for role in Role.all { @of(role).close_turn() }
   @pause_for_slow_replies(timing)
-  for role in Role.all {
-    @of(role).is_behind = not @of(role).inbox.has_reply
-    @of(role).printed_junk = @of(role).inbox.has_junk()
-  }
+  for role in Role.all { @of(role).last_sign = @of(role).inbox.sign() }
 }
 
 fn Players.wait_for_replies(edit self, limit: Duration, is_steady: Bool) {
