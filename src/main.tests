@@ -152,6 +152,13 @@ test "a dog that has fallen behind is still sent every whistle, once and in orde
   })
 }
 
+test "once a long stall is over, a program that thinks for most of each turn loses no more" {
+  times = List.filled_by(12, i => if i == 1 { long_stall } else { 190ms })
+  with_long_game(12, taking("quiet", List.filled(12, 0s)), taking("stay", times), "", result => {
+    expect lost_turns(result, 2) == [2, 3, 4, 5]
+  })
+}
+
 test "a program that has caught up gets its pause again" {
   // The second stall would last for four turns if the game didn't pause.
   times: List<Duration> = [0s, long_stall, 0s, 0s, 0s, 900ms, 0s, 0s]
