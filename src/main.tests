@@ -159,6 +159,34 @@ test "once a long stall is over, a program that thinks for most of each turn los
   })
 }
 
+// A slow reply may lose its own turn, and each turn that starts while it's still being worked on.
+table Thought | time: Duration | may_lose: Int {
+  instant     | 0s             | 0
+  careful     | 190ms          | 0
+  slow        | 900ms          | 1
+  stalled     | 2300ms         | 2
+  hung        | 3900ms         | 10
+}
+
+type Thoughts = List<Thought> where it.size <= 8
+
+test "slow replies lose no more turns than they last, however long the others take" (
+  drawn: Thoughts,
+  is_dog: Bool,
+  is_fast: Bool,
+) {
+  thoughts = List.filled(1, Thought.instant) + drawn + List.filled(20, Thought.careful)
+  (times, instant) = (thoughts.map(thought => thought.time), List.filled(thoughts.size, 0s))
+  (shepherd, dog, index) = if is_dog { (instant, times, 2) } else { (times, instant, 1) }
+  options = if is_fast { "--fast" } else { "" }
+  with_long_game(times.size, taking("quiet", shepherd), taking("stay", dog), options, result => {
+    lost = lost_turns(result, index)
+    expect lost.size <= thoughts.sum(thought => thought.may_lose)
+    for i, time in times { expect time < 200ms or lost.has(i + 1) }
+    expect lost_turns(result, 3 - index).is_empty()
+  })
+}
+
 test "a program that has caught up gets its pause again" {
   // The second stall would last for four turns if the game didn't pause.
   times: List<Duration> = [0s, long_stall, 0s, 0s, 0s, 900ms, 0s, 0s]
