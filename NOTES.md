@@ -2,8 +2,8 @@
 
 ## Open questions
 - **How long may a slow reply take, and still lose only one turn?** The game pauses for up to
-  `--grace` (2 s). A program that's still busy after that loses each further turn that it misses,
-  and gets no more pauses until it has caught up, by replying to a turn before the next one starts.
+  `--grace` (2 s). A reply that takes longer also loses each turn that starts before it's done. The
+  game then pauses again, while the program works through the views that it missed.
 - **Should the game pause for every missing reply?** It skips the pause for a program that, for the
   second turn running, prints nothing, or ends with a misnumbered reply such as a bare `ne`. If it was
   really working on a slow reply, as after a turn that it skipped, that reply loses more than one

@@ -18,13 +18,14 @@ pub type Inbox {
   reply: List<u8>? = none,
   // The first line that belongs to no turn so far. It explains a turn that gets no reply.
   stray: List<u8>? = none,
-  // What the latest other line suggests, whether it came in time or not.
+  // What the latest line other than the reply suggests, whether it came in time or not.
   latest: Sign = :silence,
 }
   claim if @reply is some(line) { turn_of(line) == @turn }
 
 // What a program's output in one turn suggests that it's doing. A misnumbered line, such as "ne",
 // would be a reply if it had the right number, so the program has probably finished with the turn.
+// An earlier turn's reply is activity, since the program is then catching up.
 pub type Sign = silence | misnumbered | activity
 
 pub type Answer<T> = given(T) | garbled(line: Text) | slow
@@ -70,9 +71,8 @@ fn Inbox.receive_line(edit self, take line: List<u8>) {
   }
 
   is_old_reply = number is some(earlier) and 1 <= earlier < @turn
-  if is_old_reply { return }
-  @latest = if looks_like_reply(line) { :misnumbered } else { :activity }
-  if @is_open and @stray is none { @stray = line }
+  @latest = if looks_like_reply(line) and not is_old_reply { :misnumbered } else { :activity }
+  if @is_open and @stray is none and not is_old_reply { @stray = line }
 }
 
 pub fn Inbox.sign(self) -> Sign {

@@ -117,7 +117,7 @@ test "any lines, before and after the time is up, give the answer that NOTES.md 
 
   expect inbox.dog_answer() == expected
   expect inbox.has_reply == (not replies.is_empty() or has_late_reply)
-  expect inbox.sign() == match (in_time + late).last_where(line => line is not :earlier) {
+  expect inbox.sign() == match (in_time + late).last() {
     _ if not replies.is_empty() or has_late_reply => :activity
     none => :silence
     some(:later) => :misnumbered
