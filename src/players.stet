@@ -77,6 +77,11 @@ pub fn Players.ask(edit self, turn: Int, shepherd_view: Str, dog_view: DogView, 
   claim Children<Role>.send(key: :dog) called and Children<Role>.send(key: :shepherd) called
   claim Children<Role>.send.calls.size == 2
 
+  // `send` only queues a view, and `wait` writes it. That has to come before the clock starts.
+  claim before Players.wait_for_replies(_, _, _) {
+    after Children<Role>.send(_, _, _) returned _ { Children<Role>.wait called }
+  }
+
   // What's left in the inboxes is for this turn.
   claim @shepherd.inbox.turn == turn and @dog.inbox.turn == turn
 
