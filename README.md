@@ -122,7 +122,8 @@ Only tested:
 - That a slow or garbled reply loses only one turn. NOTES.md has the cases where it can lose more.
   Generated games are compared with a plain model, in src/model.tests, for each turn's line in the
   replay and all that both programs are sent.
+- That a program loses no turn when it's the referee that's held up, as by Ctrl-Z.
 - Bunching, the timing, the exit codes, the sandbox, and that no program is left running.
 
 The tests in src/ use simulated time, and the scripts in test/ use real processes. Nothing tests the
-refusal to play on a Linux without Landlock, or a referee that's itself held up during a turn.
+refusal to play on a Linux without Landlock.

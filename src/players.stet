@@ -94,6 +94,9 @@ pub fn Players.ask(edit self, turn: Int, shepherd_view: Str, dog_view: DogView, 
   _ = @running.send(:dog, dog_view.message())
   _ = @running.send(:shepherd, shepherd_view)
 
+  // This writes the views, so that if the referee is held up now, it isn't in the programs' time.
+  _ = @listen(Clock.monotonic())
+
   limit = if turn == 1 { timing.reply + timing.grace } else { timing.reply }
   @wait_for_replies(limit, timing.is_steady)
   for role in Role.all { @of(role).close_turn() }
@@ -102,9 +105,19 @@ pub fn Players.ask(edit self, turn: Int, shepherd_view: Str, dog_view: DogView, 
 }
 
 fn Players.wait_for_replies(edit self, limit: Duration, is_steady: Bool) {
-  deadline = Clock.monotonic() + limit
-  while (is_steady or @shepherd.is_thinking() or @dog.is_thinking()) and @listen(deadline) {}
+  last_moment = min(limit, 1ms)
+  deadline = Clock.monotonic() + limit - last_moment
+  while (is_steady or @is_either_thinking()) and @listen(deadline) {}
+
+  // If the referee was held up past the deadline, a reply may be waiting unnoticed. The runtime
+  // only checks the pipes during a real wait, so the turn's last moment is always spent in one.
+  if is_steady or @is_either_thinking() {
+    _ = tasks.sleep(last_moment)
+    _ = @listen(deadline)
+  }
 }
+
+fn Players.is_either_thinking(self) -> Bool { @shepherd.is_thinking() or @dog.is_thinking() }
 
 // A slow program is still busy with the turn that it has lost. Starting the next turn's clock now
 // would make it lose that one too.
@@ -118,8 +131,7 @@ fn Players.pause_for_slow_replies(edit self, timing: Timing) {
 
 // Waits for news from either program, and handles it. Returns whether there's time left.
 fn Players.listen(edit self, deadline: MonotonicTime) -> Bool {
-  // With no time left this still reads the pipes once, so a referee that was itself held up doesn't
-  // miss a reply that's waiting there.
+  // With no time left, this still reads and writes the pipes that are already known to be ready.
   time_left = max(deadline - Clock.monotonic(), 0s)
   tasks.limit_waits(time_left, () => @running.wait())
   while @running.next() is some(event) {
