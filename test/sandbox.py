@@ -1,7 +1,10 @@
 #!/usr/bin/env python3
 """Tries the ways that a pair might get round the whistles, and programs that can't start."""
+import ctypes
+import errno
 import os
 import shutil
+import struct
 from harness import expect, install, play, player
 
 CHEATS = {
@@ -71,12 +74,6 @@ shutil.copy("/bin/true", "dog")
 result = play("--fast --time 30s", exit_code=1)
 assert "stopped on turn 1, because the dog exited with code 0." in result.stdout, result
 
-# A missing interpreter isn't found until the program is in its sandbox, so it ends on turn 1.
-install("dog", "#!/no/such/interpreter\n")
-result = play("--fast --time 30s", exit_code=1)
-assert "stopped on turn 1, because the dog " in result.stdout, result
-assert "can't be run" in result.stderr, result
-
 
 def expect_refusal(why):
     result = play("", exit_code=2)
@@ -90,3 +87,24 @@ for text in ["", "print('hello')\n"]:
     expect_refusal("it needs a first line such as #!/usr/bin/env python3")
 os.remove("dog")
 expect_refusal("no such file or folder")
+install("dog", "#!/no/such/interpreter\n")
+expect_refusal("its first line names /no/such/interpreter, which can't be run")
+
+
+def hide_landlock():
+    """Makes landlock_create_ruleset fail with ENOSYS from here on, as on a Linux without it."""
+    steps = [(0x20, 0, 0, 0), (0x15, 0, 1, 444), (6, 0, 0, 0x50000 | errno.ENOSYS), (6, 0, 0, 0x7FFF0000)]
+    code = ctypes.create_string_buffer(b"".join(struct.pack("HBBI", *step) for step in steps))
+    prctl, long = ctypes.CDLL(None).prctl, ctypes.c_long
+    no_new_privileges, set_seccomp = 38, 22
+    expect(prctl(no_new_privileges, long(1), long(0), long(0), long(0)), 0)
+    expect(prctl(set_seccomp, long(2), struct.pack("HP", len(steps), ctypes.addressof(code))), 0)
+
+
+# Without Landlock there's no game, unless it's played with no sandbox.
+player("dog", "print(turn, 'stay')")
+hide_landlock()
+result = play("", exit_code=2)
+expect((result.stdout, result.stderr),
+       ("", "sheepdog: the sandbox needs a Linux with Landlock, so try --no-sandbox\n"))
+play("--fast --time 30s --turns 1 --no-sandbox")
