@@ -2,10 +2,12 @@
 """Tries the ways that a pair might get round the whistles, and programs that can't start."""
 import ctypes
 import errno
+import itertools
 import os
 import shutil
 import struct
-from harness import expect, install, play, player
+import subprocess
+from harness import command, expect, install, play, player
 
 CHEATS = {
     "write a file": "open('note', 'w')",
@@ -89,6 +91,23 @@ os.remove("dog")
 expect_refusal("no such file or folder")
 install("dog", "#!/no/such/interpreter\n")
 expect_refusal("its first line names /no/such/interpreter, which can't be run")
+
+# A script is refused just when Linux itself wouldn't start it, with or without the sandbox.
+for start, name, end in itertools.product(
+    ["#!", "#! \t"],
+    ["/bin/sh", "/no/such", "sh", "/bin", "/etc/passwd", ""],
+    ["", "\n", "\r\n", " -e\n", "\t-e\r\n"],
+):
+    install("dog", start + name + end)
+    try:
+        subprocess.run("./dog", capture_output=True)
+        exit_code = 1  # It starts, and ends without a reply.
+    except OSError:
+        exit_code = 2
+    for mode in ["", "--no-sandbox"]:
+        result = subprocess.run(command(f"--fast --time 30s {mode}"), capture_output=True)
+        expect((start + name + end, result.returncode, "Score" in result.stdout.decode()),
+               (start + name + end, exit_code, exit_code == 1))
 
 
 def hide_landlock():
