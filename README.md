@@ -27,8 +27,8 @@ Copy the examples, and try to beat that. Leave out `--fast` to watch the game as
 For a contest, leave out `--fast`, and give every pair the same seed that none of them has seen.
 
 The exit code is 0 for a finished game, 1 if a program ended during it, 2 if it couldn't start, and
-3 if the replay couldn't be written. In the sandbox, a program whose `#!` line names a missing
-interpreter counts as ending on turn 1.
+3 if the replay couldn't be written. A program counts as ending on turn 1 if `env` can't find its
+interpreter, or if that's somewhere the sandbox can't read, such as your home folder.
 
 ## The rules
 
@@ -125,5 +125,4 @@ Only tested:
 - That a program loses no turn when it's the referee that's held up, as by Ctrl-Z.
 - Bunching, the timing, the exit codes, the sandbox, and that no program is left running.
 
-The tests in src/ use simulated time, and the scripts in test/ use real processes. Nothing tests the
-refusal to play on a Linux without Landlock.
+The tests in src/ use simulated time, and the scripts in test/ use real processes.

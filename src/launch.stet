@@ -4,7 +4,7 @@
 // A process can only sandbox itself. So the referee starts another copy of this program, as
 // `sheepdog sandbox PROGRAM`, which enters the sandbox and then turns into PROGRAM.
 import error
-import exec
+import exec { Exec }
 import io
 import system
 
@@ -13,6 +13,7 @@ const openssl_config = "/etc/ssl/openssl.cnf"
 
 pub fn start(program: Path, is_sandboxed: Bool) -> exec.Child {
   check_runnable(program)
+  if is_sandboxed { check_sandbox() }
   name = file_name(program)
   command = if is_sandboxed {
     exec.any_program("/proc/self/exe", ["sandbox", name])
@@ -44,11 +45,16 @@ pub fn become_sandboxed(program: Path) -> error.Error {
   options = exec.Start { settings: [exec.unset("*"), system_path, unbuffered_python()] }
   sandbox = exec.Sandbox { readable: :only([name, openssl_config]) }
   cause = exec.replace_sandboxed(exec.any_program(name), options, sandbox)
-  if cause is :unsupported {
-    return cannot_run(program, "the sandbox needs a Linux with Landlock, so try --no-sandbox")
-  }
+  if cause is :unsupported { no_landlock() } else { cannot_run(program, "{cause}") }
+}
 
-  cannot_run(program, "{cause}")
+// This only prepares a sandbox for a later `exec.replace`, which the referee itself never calls.
+fn check_sandbox() {
+  if Exec.sandbox_replacement([], false) is :failed(:unsupported) { fail no_landlock() }
+}
+
+fn no_landlock() -> error.Error {
+  error.other("the sandbox needs a Linux with Landlock, so try --no-sandbox")
 }
 
 // With this, a Python program that forgets to flush its replies still works.
@@ -56,10 +62,8 @@ fn unbuffered_python() -> exec.EnvVar { exec.EnvVar { name: "PYTHONUNBUFFERED", 
 
 // Explains a beginner's usual mistakes, which all look alike once the sandbox has been entered.
 fn check_runnable(program: Path) {
-  head = io.open(program).read_exact(0, 4) catch e { fail cannot_run(program, "{e.reason}") }
-  if not (head is some(bytes) and (bytes.starts_with("#!") or bytes == "\u{7f}ELF")) {
-    fail cannot_run(program, "it needs a first line such as #!/usr/bin/env python3")
-  }
+  head = read_head(program) catch e { fail cannot_run(program, "{e.reason}") }
+  if not head.starts_with("\u{7f}ELF") { check_interpreter(program, head) }
 
   exec.check_exists(exec.any_program(file_name(program))) catch cause {
     fail cannot_run(
@@ -69,12 +73,40 @@ fn check_runnable(program: Path) {
   }
 }
 
+// The start of the file, as far as Linux looks for a #! line.
+fn read_head(program: Path) -> List<u8> {
+  var head = List.filled(256, u8(0))
+  size = io.open(program).read_at(0, edit head)
+  head.truncate(size)
+  head
+}
+
+fn check_interpreter(program: Path, head: [u8]) {
+  name = interpreter_of(head)
+    else fail cannot_run(program, "it needs a first line such as #!/usr/bin/env python3")
+  if name.ends_with("\r") {
+    fail cannot_run(program, "it has Windows line endings, so save it with Unix ones")
+  }
+
+  exec.check_exists(exec.any_program(without_search(name))) catch _ {
+    fail cannot_run(program, "its first line names {name}, which can't be run")
+  }
+}
+
+// The first word of a #! line. As in Linux, only spaces and tabs divide its words.
+fn interpreter_of(head: [u8]) -> Text? {
+  line = try head.cut('\n').0.strip_prefix("#!")
+  word = try line.replace("\t", " ").split(' ').first_where(part => not part.is_empty())
+  system.decode_file_name(word)
+}
+
 fn cannot_run(program: Path, why: LogLine) -> error.Error {
   error.other("can't run {program.display()}: {why}")
 }
 
+fn file_name(program: Path) -> Text { without_search(exec.path_argument(program)) }
+
 // A bare name means a file in this folder, and isn't looked up in PATH.
-fn file_name(program: Path) -> Text {
-  name = exec.path_argument(program)
+fn without_search(name: Text) -> Text {
   if name.contains("/") { name } else { "./{name}" }
 }

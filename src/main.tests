@@ -30,6 +30,7 @@ fn saying(words: Str) -> Script {
 // The script only plays if it's started through the sandbox.
 fn install(name: Str, script: Script) {
   write_file(name, "#!/bin/sh\n")
+  Exec.register("/bin/sh", Script { code: 99 })
   Exec.register("./{name}", Script { code: 99 })
   Exec.register("/proc/self/exe", script, ["sandbox", "./{name}"])
 }
