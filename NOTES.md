@@ -5,10 +5,19 @@
   `--grace` (2 s). A reply that takes longer also loses each turn that starts before it's done. The
   game then pauses again, while the program works through the views that it missed.
 - **Should the game pause for every missing reply?** It skips the pause for a program that, for the
-  second turn running, prints nothing, or ends with a misnumbered reply such as a bare `ne`. If it was
-  really working on a slow reply, as after a turn that it skipped, that reply loses more than one
-  turn. Always pausing would cure that, but a stuck program's game would take 7 minutes and not 44
-  seconds. One that prints other junk in every turn, and never a reply, does take that long.
+  second turn running, prints nothing, or ends with a misnumbered reply such as a bare `ne`. If it
+  was really working on a slow reply, as after a turn that it skipped, that reply loses more than
+  one turn. Always pausing would cure that, but a stuck program's game would take 7 minutes and not
+  44 seconds. A game already takes that long if a program prints anything else in every turn, but
+  never a reply: junk, half a line, or an earlier turn's number.
+- **Should a reply carry something that can't be guessed, in place of the turn's number?** Text that
+  misses the pause, and happens to start with the next turn's number, counts as that turn's reply.
+  That takes a reply that's both slow and garbled: numbered too high, or `2 3 e` with a stall after
+  the `2`. A code word for each turn would stop that, but is harder for a child to write.
+- **Is reading the winners' code enough against cheats?** A sandboxed pair can signal without
+  whistles in the ways that README.md lists. For one, 8,000 blank lines on the shepherd's standard
+  error delay the dog's next view by about 4 ms, which the dog can measure. Closing them all would
+  take a separate machine for each program.
 - **Should a slow shepherd pay a whistle too?** The dog can notice the pause, so being late on purpose
   is a free signal, though the replay shows it. The spec says that it loses one turn, so that's all
   that it costs.

@@ -84,8 +84,9 @@ Each program runs in a sandbox. It can read its own file and the system's progra
 but it can't write files, open sockets, send signals or start other programs. For a language that
 needs more, use `--no-sandbox`, but only with programs that you trust.
 
-The sandbox stops the easy cheats. A determined pair could still signal by locking a system file,
-by loading the machine or by losing turns on purpose, so read the winners' code.
+The sandbox doesn't stop every cheat, so read the winners' code. A pair could still signal by locking
+a system file, by watching a file's size (even the replay's), by losing turns on purpose, or by
+delaying the next turn with a flood of prints or other load.
 
 ## What's proved, and what's tested
 
@@ -93,7 +94,7 @@ Proved:
 - **The dog's view** depends only on the turn, the whistles that it has just heard and the squares
   within 3 steps. In each turn, each program's own view is queued for it once, even if it has fallen
   behind, and nothing else is. The wording of the dog's view, the drawing of the maps, and getting
-  the queue down the pipe are only tested.
+  the queue down the right program's pipe are only tested.
 - **Whistles.** The dog's view has only the shepherd's whistles, in the order blown, each once, and
   never more than the game allows. Each is due after exactly the `delay` that the shepherd was told,
   which grows with distance, and is in the view for that turn.
@@ -119,7 +120,8 @@ on free squares.
 Only tested:
 - That a saved seed still gives the same game after a change to the referee. The example above is
   pinned turn by turn, in src/golden/, and six more games by their checksums.
-- That a slow or garbled reply loses only one turn. NOTES.md has the cases where it can lose more.
+- That a slow or garbled reply loses only one turn. NOTES.md has the cases where it can lose more,
+  or be taken for the next turn's.
   Generated games are compared with a plain model, in src/model.tests, for each turn's line in the
   replay and all that both programs are sent.
 - That a program loses no turn when it's the referee that's held up, as by Ctrl-Z.
