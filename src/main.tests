@@ -1,9 +1,11 @@
 // These tests run the real main against scripted programs, in simulated time.
 import exec { Script, ScriptStep }
 import sim
-import server/scenarios { CommandResult, run_command, write_file }
+import tasks
+import server/scenarios { CommandResult, run_command, start_command, write_file }
 import ./grid { Move }
 import ./model { Plan }
+import ./players { Role }
 import ./whistles { Whistle }
 
 with scenarios
@@ -311,6 +313,82 @@ test "junk earns a program that's then stuck just one more pause" {
 test "the game doesn't wait for a program that has ended" {
   dog = Script { steps: [:read_until("end\n")], code: 1 }
   expect six_turns_time(prompt("low"), dog, "--fast") == 0s
+}
+
+// How a game went for one program. A loss reads as in "2 (too slow)".
+data Watched { pauses: List<Int> = [], losses: List<Text> = [], time: Duration = 0s }
+
+// Plays a program in each role, with and without --fast, beside a prompt partner. `steps` is given
+// a turn's number and the program's right reply to it.
+fn watch(turns: Int, steps: fn(Int, ScriptStep) -> List<ScriptStep>) -> Watched {
+  sim.set_max_delay(0ms)
+  (role, word, partner, partner_word) =
+    each((Role.dog, "stay", Role.shepherd, "quiet"), (Role.shepherd, "quiet", Role.dog, "stay"))
+  options = "--seed 1 --turns {turns} --no-maps {each("", "--fast")}"
+  player = program(List.filled_by(turns, i => steps(i + 1, :stdout("{i + 1} {word}\n"))))
+  var watched = Watched {}
+  scenarios.run(main, autostart: false, () => {
+    install(role.name, player)
+    install(partner.name, taking(partner_word, List.filled(turns, 0s)))
+    running = start_command("play shepherd dog {options}")
+    for turn in 1..=turns {
+      due = watched.time + if turn == 1 { 2200ms } else { 200ms }
+      while running.exit_code() is none and not running.stdout().contains("turn {turn} |") {
+        _ = tasks.sleep(100ms)
+        watched.time += 100ms
+      }
+
+      if watched.time > due + 100ms { watched.pauses.push(turn) }
+    }
+
+    expect running.wait_for_exit(1s) == 0
+    for turn, line in running.stdout().lines() {
+      expect not line.contains("{partner.name} lost")
+      if line.cut_text("{role.name} lost the turn ").1 is some(rest) {
+        watched.losses.push("{turn} {rest.cut_text(" | ").0}")
+      }
+    }
+  })
+
+  watched
+}
+
+fn too_slow(turns: [Int]) -> List<Text> { turns.map(turn => "{turn} (too slow)") }
+
+test "a slow reply loses one turn, even after one or two that were skipped" {
+  (slow_turn, lost) = each((3, too_slow([2, 3])), (4, too_slow([2, 3, 4])))
+  watched = watch(9, (turn, reply) => match turn {
+    _ if 2 <= turn < slow_turn => []
+    _ if turn == slow_turn => [:sleep(1s), reply]
+    else => [reply]
+  })
+
+  expect watched.losses == lost
+}
+
+test "a slow reply loses one turn, even after a bare word in it and in the turn before" {
+  watched = watch(9, (turn, reply) => match turn {
+    2 => [:stdout("e\n")]
+    3 => [:stdout("e\n"), :sleep(1s), :stdout("3 e\n")]
+    else => [reply]
+  })
+
+  expect watched.losses == [`2 (garbled: "e")`, "3 (too slow)"]
+}
+
+test "a reply that outlasts its pause gets another in the next turn" {
+  watched = watch(9, (turn, reply) => if turn == 2 { [:sleep(3s), reply] } else { [reply] })
+  expect watched.pauses == [2, 3] and watched.losses == too_slow([2, 3])
+}
+
+test "one answered turn earns a program its pauses again" {
+  watched = watch(12, (turn, reply) => match turn {
+    2..=5 => []
+    7 => [:sleep(1s), reply]
+    else => [reply]
+  })
+
+  expect watched.pauses == [2, 3, 4, 7] and watched.losses == too_slow([2, 3, 4, 5, 7])
 }
 
 test "a program that ends stops the game, after its last reply has counted" {
