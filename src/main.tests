@@ -391,6 +391,21 @@ test "one answered turn earns a program its pauses again" {
   expect watched.pauses == [2, 3, 4, 7] and watched.losses == too_slow([2, 3, 4, 5, 7])
 }
 
+test "a program that never answers gets three pauses, and then one in every tenth turn" {
+  mistake = each(0..5)
+  watched = watch(25, (turn, _) => {
+    printed: List<Text> = ["north\n", "", "e\n", "{turn - 1} e\n", "{turn} e"]
+    [:stdout(printed[mistake])]
+  })
+
+  expect watched.pauses == [1, 2, 3, 10, 20] and watched.losses.size == 25
+}
+
+test "a whole game with a program that never answers takes 88 s" {
+  watched = watch(200, (_, _) => [:stdout("north\n")])
+  expect watched.pauses.size == 23 and 88s <= watched.time <= 88100ms
+}
+
 test "a program that ends stops the game, after its last reply has counted" {
   dog = Script { steps: [:read_until("end\n"), :stdout("1 s\n")], code: 7 }
   with_game(saying("quiet quiet quiet"), dog, "", result => {
