@@ -451,7 +451,7 @@ test "an option that's out of range is refused before anything runs" {
   })
 }
 
-type Wording = right | wrong_word | no_number | next_number | no_newline | nonsense
+type Wording = right | wrong_word | no_number | next_number | no_newline | nonsense | nothing
 
 // How a program deals with one turn. Any slow reply here is finished within the grace.
 data Attempt { prints_first: Bool, wording: Wording, pace: Pace }
@@ -467,12 +467,14 @@ fn Attempt.steps(self, turn: Int, word: Str) -> List<ScriptStep> {
     :next_number => "{turn + 1} {word}\n"
     :no_newline => "{turn} {word}"
     :nonsense => "woof\n"
+    :nothing => ""
   }
 
+  start = reply.first_bytes(1)
   match @pace {
     :prompt => [:stdout("{aside}{reply}")]
     :slow => [:stdout(aside), :sleep(300ms), :stdout(reply)]
-    :slow_midway => [:stdout("{aside}{reply[..1]}"), :sleep(2100ms), :stdout(copy reply[1..])]
+    :slow_midway => [:stdout("{aside}{start}"), :sleep(2100ms), :stdout(copy reply[start.size..])]
   }
 }
 
@@ -482,8 +484,16 @@ test "any run of slow and garbled replies loses those turns, and no others" (
   is_fast: Bool,
 ) {
   good = Attempt { prints_first: false, wording: :right, pace: :prompt }
-  attempts = List.filled(1, good) + drawn + List.filled(1, good)
+  var attempts = List.filled(1, good) + drawn + List.filled(1, good)
   turns = attempts.size
+
+  // A slow reply after three unanswered turns may lose more. The model below says just what.
+  for i in 3..turns {
+    if not attempts[i - 3..i].any(earlier => earlier.wording is :right | :wrong_word) {
+      attempts[i].pace = :prompt
+    }
+  }
+
   (word, partner_word) = if is_dog { ("w", "quiet") } else { ("quiet", "w") }
   player = program(List.filled_by(turns, i => attempts[i].steps(i + 1, word)))
   partner = taking(partner_word, List.filled(turns, 190ms))
@@ -508,38 +518,43 @@ table Outing | turns: Int {
   farthest   | 23
 }
 
-fn check_against_model(outing: Outing, later: [Plan], allowance: Allowance, options: Str) {
+fn check_against_model(outing: Outing, later: [Plan], allowance: Allowance, is_fast: Bool) {
+  sim.set_max_delay(0ms)
   run_west = Plan { shepherd: :prompt, whistle: none, dog: :prompt, move: :w }
   plans = List.filled(outing.turns, run_west) + later
   var shepherd = List<List<ScriptStep>>(), dog = List<List<ScriptStep>>()
   for i, plan in plans {
-    shepherd.push(plan.shepherd.steps(i + 1, plan.shepherd_word()))
-    dog.push(plan.dog.steps(i + 1, plan.move.name))
+    shepherd.push(plan.shepherd_steps(i + 1))
+    dog.push(plan.dog_steps(i + 1))
   }
 
-  all_options = "--whistles {allowance} {options}"
-  with_long_game(plans.size, program(shepherd), program(dog), all_options, result => {
+  pace = if is_fast { "--fast" } else { "" }
+  options = "--whistles {allowance} --time {model.reply_time} --grace {model.grace} {pace}"
+  scenarios.run(main, autostart: false, () => {
+    began = Clock.monotonic()
+    result = run_game(program(shepherd), program(dog), options, plans.size)
     shown = result.stdout.lines().filter(line => line.starts_with("turn ")).map(line => copy line)
     expect result.exit_code == 0 and shown.size == plans.size
 
     expected = model.transcript(
       Setup { seed: 1, sheep: 6, turns: plans.size, whistles: allowance },
       plans,
-      shown,
+      is_fast,
     )
     expect shown == expected.lines
+    expect Clock.monotonic() - began == expected.time
     expect Exec.stdin_of(0) == expected.to_shepherd
     expect Exec.stdin_of(1) == expected.to_dog
   })
 }
 
-test "the replay and both programs' views agree with a plain model" (
+test "the replay, both programs' views and the game's length agree with a plain model" (
   outing: Outing,
   plans: Plans,
   allowance: Allowance,
   is_fast: Bool,
 ) {
-  check_against_model(outing, plans, allowance, if is_fast { "--fast" } else { "" })
+  check_against_model(outing, plans, allowance, is_fast)
 }
 
 test "they also agree as the dog runs out to each delay and back, with a whistle on every turn" {
@@ -549,6 +564,6 @@ test "they also agree as the dog runs out to each delay and back, with a whistle
   })
 
   outing = each(Outing.all)
-  check_against_model(outing, plans, 12, "")
+  check_against_model(outing, plans, 12, false)
   expect Exec.stdin_of(0).contains("\ndelay {Int(outing) + 1}\n")
 }

@@ -6,40 +6,114 @@ import ./grid { Move }
 import ./maps
 import ./whistles { Whistle }
 
+// These are 100 times the defaults. That leaves room for each program's thoughts to run over a whole
+// second by its own small lag, so that nothing that it prints ties with the end of a turn.
+pub const reply_time = 20s
+pub const grace = 200s
+const shepherd_lag = 30ms
+const dog_lag = 2ms
+
 // How a program deals with one turn. A stall outlasts the pause, so it can lose later turns too.
-pub type Manner = prompt | just_in_time | chatty | slow | stalled | wrong_word | no_number
+pub type Manner =
+  | prompt
+  | just_in_time
+  | chatty
+  | slow
+  | stalled
+  | wrong_word
+  | no_number
+  | last_number
+  | no_line_end
+  | silent
 
 pub data Plan { shepherd: Manner, whistle: Whistle?, dog: Manner, move: Move }
 
-pub fn Plan.shepherd_word(self) -> Text { @whistle?.name else "quiet" }
+fn Plan.shepherd_word(self) -> Text { @whistle?.name else "quiet" }
 
-pub fn Manner.steps(self, turn: Int, word: Str) -> List<ScriptStep> {
+pub fn Plan.shepherd_steps(self, turn: Int) -> List<ScriptStep> {
+  @shepherd.steps(turn, @shepherd_word(), shepherd_lag)
+}
+
+pub fn Plan.dog_steps(self, turn: Int) -> List<ScriptStep> { @dog.steps(turn, @move.name, dog_lag) }
+
+fn Manner.steps(self, turn: Int, word: Str, lag: Duration) -> List<ScriptStep> {
   reply = ScriptStep.stdout("{turn} {word}\n")
   match self {
     :prompt => [reply]
-    :just_in_time => [:sleep(190ms), reply]
-    :chatty => [:stdout("hmm\n{turn}"), :sleep(10ms), :stdout(" {word}\n")]
-    :slow => [:sleep(900ms), reply]
-    :stalled => [:sleep(2700ms), reply]
+    :just_in_time => [:sleep(19s + lag), reply]
+    :chatty => [:stdout("hmm\n{turn}"), :sleep(1s + lag), :stdout(" {word}\n")]
+    :slow => [:sleep(90s + lag), reply]
+    :stalled => [:sleep(270s + lag), reply]
     :wrong_word => [:stdout("{turn} woof\n")]
     :no_number => [:stdout("{word}\n")]
+    :last_number => [:stdout("{turn - 1} {word}\n")]
+    :no_line_end => [:stdout("{turn} {word}")]
+    :silent => []
   }
 }
 
-// How the replay should say that this turn was lost, if it was. Once a program has stalled, any
-// turn may be lost, so `shown`, which is what the replay does say, decides.
-fn loss(manners: [Manner], word: Str, shown: Str) -> Text? {
-  turn = manners.size
-  if manners[..turn - 1].has(:stalled) and shown.find_bytes("lost the turn") is some(at) {
-    return copy shown[at..]
+// One program, as the referee finds it. Times count from the start of the game.
+type Timeline {
+  // What it prints in this turn and later, and when.
+  prints: List<(Duration, Text)> = [],
+  busy_until: Duration = 0s,
+  // Whether each turn so far was answered.
+  answered: List<Bool> = [],
+}
+
+fn Timeline.turn(self) -> Int { @answered.size + 1 }
+
+fn Timeline.begin_turn(edit self, start: Duration, steps: [ScriptStep]) {
+  @busy_until = max(@busy_until, start)
+  for step in steps {
+    if step is :sleep(time) { @busy_until += time }
+    if step is :stdout(text) { @prints.push((@busy_until, text)) }
+  }
+}
+
+fn Timeline.end_turn(edit self, end: Duration) {
+  @answered.push(@reply_by(end) is not none)
+  @prints.retain(((at, _)) => at > end)
+}
+
+fn Timeline.text_by(self, time: Duration) -> Text {
+  @prints.filter(((at, _)) => at <= time).map(((_, text)) => copy text).join("")
+}
+
+fn Timeline.lines_by(self, time: Duration) -> List<Text> {
+  var lines = @text_by(time).split('\n').map(line => copy line)
+  _ = lines.pop()
+  lines
+}
+
+fn number_of(line: Str) -> Int? { line.trim().cut(' ').0.to_int() }
+
+fn Timeline.reply_by(self, time: Duration) -> Text? {
+  @lines_by(time).first_where(line => number_of(line) == @turn())
+}
+
+// When the turn would end if it only had this program to wait for.
+fn Timeline.wait_ends(self, deadline: Duration, is_shepherd: Bool, is_fast: Bool) -> Duration {
+  replied = @prints.first_where(((at, _)) => @reply_by(at) is not none)?.0 else forever
+  if replied <= deadline { return if is_fast { replied } else { deadline } }
+  if @answered.last_items(3) == [false, false, false] and @turn() % 10 != 0 { return deadline }
+  if is_shepherd and not is_fast { deadline + grace } else { min(replied, deadline + grace) }
+}
+
+// How the replay should say that this turn was lost, if it was.
+fn Timeline.loss(self, word: Str, deadline: Duration, end: Duration) -> Text? {
+  if @reply_by(deadline) is some(line) {
+    return if line == "{@turn()} {word}" { none } else { "lost the turn (garbled: \"{line}\")" }
   }
 
-  match manners[turn - 1] {
-    :prompt | :just_in_time | :chatty => none
-    :slow | :stalled => "lost the turn (too slow)"
-    :wrong_word => "lost the turn (garbled: \"{turn} woof\")"
-    :no_number => "lost the turn (garbled: \"{word}\")"
+  if @reply_by(end) is none {
+    for line in @lines_by(deadline) {
+      is_earlier = number_of(line) is some(number) and 1 <= number < @turn()
+      if not is_earlier { return "lost the turn (garbled: \"{line}\")" }
+    }
   }
+
+  "lost the turn (too slow)"
 }
 
 // The column and row of a symbol on a map.
@@ -63,11 +137,12 @@ fn around_dog(map: Str) -> Text {
   text
 }
 
-// The replay's line for each turn, and all that each program is sent.
-pub data Transcript { lines: List<Text> = [], to_shepherd: Text = "", to_dog: Text = "" }
+// The replay's line for each turn, all that each program is sent, and how long the game takes.
+pub data Transcript { lines: List<Text> = [], to_shepherd: Text = "", to_dog: Text = "", time: Duration = 0s }
 
-pub fn transcript(setup: Setup, plans: [Plan], shown: [Text]) -> Transcript {
+pub fn transcript(setup: Setup, plans: [Plan], is_fast: Bool) -> Transcript {
   var expected = Transcript {}, field = Game(setup), blown = List<(Whistle, Int)>()
+  var shepherd = Timeline {}, dog = Timeline {}
   for index, plan in plans {
     turn = index + 1
     map = maps.whole(field.paddock)
@@ -78,11 +153,15 @@ pub fn transcript(setup: Setup, plans: [Plan], shown: [Text]) -> Transcript {
     expected.to_shepherd.add("turn {turn}\nwhistles {left}\ndelay {delay}\n{map}end\n")
     expected.to_dog.add("turn {turn}\nheard{heard}\n{around_dog(map)}end\n")
 
-    [_, shepherd_cell, dog_cell, _] = shown[index].split('|').list() else panic("four columns")
-    so_far = plans[..turn]
-    shepherd_loss =
-      loss(so_far.map(each => each.shepherd), plan.shepherd_word(), shepherd_cell.trim())
-    dog_loss = loss(so_far.map(each => each.dog), plan.move.name, dog_cell.trim())
+    shepherd.begin_turn(expected.time, plan.shepherd_steps(turn))
+    dog.begin_turn(expected.time, plan.dog_steps(turn))
+    deadline = expected.time + reply_time + if turn == 1 { grace } else { 0s }
+    end = max(shepherd.wait_ends(deadline, true, is_fast), dog.wait_ends(deadline, false, is_fast))
+    shepherd_loss = shepherd.loss(plan.shepherd_word(), deadline, end)
+    dog_loss = dog.loss(plan.move.name, deadline, end)
+    shepherd.end_turn(end)
+    dog.end_turn(end)
+    expected.time = end
 
     var whistled = "kept quiet"
     if shepherd_loss is none and plan.whistle is some(whistle) {
