@@ -1,15 +1,6 @@
 # Notes
 
 ## Open questions
-- **How long may a slow reply take, and still lose only one turn?** The game pauses for up to
-  `--grace` (2 s). A reply that takes longer also loses each turn that starts before it's done. The
-  game then pauses again, while the program works through the views that it missed.
-- **Should the game pause for every missing reply?** It skips the pause for a program that, for the
-  second turn running, prints nothing, or ends with a misnumbered reply such as a bare `ne`. If it
-  was really working on a slow reply, as after a turn that it skipped, that reply loses more than
-  one turn. Always pausing would cure that, but a stuck program's game would take 7 minutes and not
-  44 seconds. A game already takes that long if a program prints anything else in every turn, but
-  never a reply: junk, half a line, or an earlier turn's number.
 - **Should a reply carry something that can't be guessed, in place of the turn's number?** Text that
   misses the pause, and happens to start with the next turn's number, counts as that turn's reply.
   That takes a reply that's both slow and garbled: numbered too high, or `2 3 e` with a stall after
@@ -30,7 +21,9 @@
 3. A whistle takes longer to reach a dog that's farther away, and is heard after just the delay that
    the shepherd was told.
 4. The same seed and moves always give the same sheep and score, in later versions too.
-5. A slow or garbled reply loses one turn, and is never applied to the next.
+5. A slow or garbled reply loses one turn, and is never applied to the next. A slow reply that comes
+   within the grace loses only its own turn, whatever was printed before it, unless that program's
+   last three turns were unanswered.
 6. No sheep is lost or counted twice, and no two animals share a square.
 7. The replay shows what was really whistled, heard and done.
 

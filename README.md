@@ -77,8 +77,15 @@ and prints one line: **the turn's number and one word**. Flush it, unless you're
   replies `2 n`, `2 ne`, `2 e`, `2 se`, `2 s`, `2 sw`, `2 w`, `2 nw` or `2 stay`.
 
 You have 200 ms for each reply (`--time`), and 2 s more for the first (`--grace`). A slow or garbled
-reply loses that turn, so the shepherd keeps quiet or the dog stays. The game then pauses for up to
-2 s to let you catch up. To debug, print to standard error, which is shown after each turn.
+reply loses that turn, so the shepherd keeps quiet or the dog stays.
+
+**The game pauses for every missing reply,** whatever else you've printed, for up to 2 s (`--grace`)
+to let you catch up. A turn is *unanswered* if no line with its number has come by its end, including
+any pause. If your last three turns were all unanswered, you only get a pause in turns 10, 20, 30 and
+so on. Each program is counted separately. A reply that outlasts its pause, or gets none, can lose
+later turns too.
+
+To debug, print to standard error, which is shown after each turn.
 
 Each program runs in a sandbox. It can read its own file and the system's programs and libraries,
 but it can't write files, open sockets, send signals or start other programs. For a language that
@@ -120,10 +127,9 @@ on free squares.
 Only tested:
 - That a saved seed still gives the same game after a change to the referee. The example above is
   pinned turn by turn, in src/golden/, and six more games by their checksums.
-- That a slow or garbled reply loses only one turn. NOTES.md has the cases where it can lose more,
-  or be taken for the next turn's.
-  Generated games are compared with a plain model, in src/model.tests, for each turn's line in the
-  replay and all that both programs are sent.
+- When the game pauses, and that a slow or garbled reply loses only its own turn, within the limits
+  above. Generated games are compared with a plain model, in src/model.tests, for each turn's line
+  in the replay, all that both programs are sent, and how long the game takes.
 - That a program loses no turn when it's the referee that's held up, as by Ctrl-Z.
 - Bunching, the timing, the exit codes, the sandbox, and that no program is left running.
 

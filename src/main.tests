@@ -123,12 +123,12 @@ test "a program has extra time to start" {
   })
 }
 
-test "the game pauses only once for a program that's stuck" {
+test "the game stops pausing for a silent program after three turns" {
   began = Clock.monotonic()
-  with_game(saying(""), saying("s e w"), "", result => {
-    expect column(result, 1).count("too slow") == 3
-    expect column(result, 2) == "dog ran s, dog ran e, dog ran w"
-    expect Clock.monotonic() - began < 2s + 2s + 4 * 200ms
+  with_long_game(4, saying(""), saying("s e w s"), "", result => {
+    expect column(result, 1).count("too slow") == 4
+    expect column(result, 2) == "dog ran s, dog ran e, dog ran w, dog ran s"
+    expect Clock.monotonic() - began < 2s + 3 * 2s + 5 * 200ms
   })
 }
 
@@ -143,22 +143,23 @@ fn lost_turns(result: CommandResult, index: Int) -> List<Int> {
   List.filled_by(cells.size, i => i + 1).filter(turn => cells[turn - 1].contains("lost the turn"))
 }
 
-// Turn 2 takes the reply time, the whole pause, two more turns, and half of a third.
-const long_stall = 200ms + 2s + 500ms
+// Turn 2's reply takes three turns with their pauses, one with none, and half of another.
+const long_stall = 3 * 2200ms + 300ms
 
 test "a dog that has fallen behind is still sent every whistle, once and in order" {
   dog = taking("stay", [0s, long_stall, 0s, 0s, 0s, 0s, 0s])
   with_long_game(7, saying("high low rise fall low high quiet"), dog, "", result => {
-    expect lost_turns(result, 2) == [2, 3, 4]
+    expect lost_turns(result, 2) == [2, 3, 4, 5]
     expect Exec.stdin_of(1).lines().filter(line => line.starts_with("heard")).join(", ")
       == "heard, heard high, heard low, heard rise, heard fall, heard low, heard high"
   })
 }
 
 test "once a long stall is over, a program that thinks for most of each turn loses no more" {
-  times = List.filled_by(12, i => if i == 1 { long_stall } else { 190ms })
+  (stall, last_lost) = each((2700ms, 3), (long_stall, 10))
+  times = List.filled_by(12, i => if i == 1 { stall } else { 190ms })
   with_long_game(12, taking("quiet", List.filled(12, 0s)), taking("stay", times), "", result => {
-    expect lost_turns(result, 2) == [2, 3, 4, 5]
+    expect lost_turns(result, 2) == List.filled_by(last_lost - 1, i => i + 2)
   })
 }
 
@@ -168,12 +169,24 @@ table Thought | time: Duration | may_lose: Int {
   careful     | 190ms          | 0
   slow        | 900ms          | 1
   stalled     | 2300ms         | 2
-  hung        | 3900ms         | 10
+  hung        | 3900ms         | 2
 }
 
 type Thoughts = List<Thought> where it.size <= 8
 
-test "slow replies lose no more turns than they last, however long the others take" (
+// How many turns pass until three in a row have ended with the program still behind.
+fn turns_sure_of_a_pause(times: [Duration]) -> Int {
+  var behind = 0s, unanswered = 0
+  for i, time in times {
+    behind = max(behind + time - 2200ms, 0s)
+    unanswered = if behind > 0s { unanswered + 1 } else { 0 }
+    if unanswered == 3 { return i + 1 }
+  }
+
+  times.size
+}
+
+test "slow replies lose no more turns than they last, until three in a row are unanswered" (
   drawn: Thoughts,
   is_dog: Bool,
   is_fast: Bool,
@@ -184,7 +197,8 @@ test "slow replies lose no more turns than they last, however long the others ta
   options = if is_fast { "--fast" } else { "" }
   with_long_game(times.size, taking("quiet", shepherd), taking("stay", dog), options, result => {
     lost = lost_turns(result, index)
-    expect lost.size <= thoughts.sum(thought => thought.may_lose)
+    sure = turns_sure_of_a_pause(times)
+    expect lost.count(turn => turn <= sure) <= thoughts[..sure].sum(thought => thought.may_lose)
     for i, time in times { expect time < 200ms or lost.has(i + 1) }
     expect lost_turns(result, 3 - index).is_empty()
   })
@@ -192,11 +206,11 @@ test "slow replies lose no more turns than they last, however long the others ta
 
 test "a program that has caught up gets its pause again" {
   // The second stall would last for four turns if the game didn't pause.
-  times: List<Duration> = [0s, long_stall, 0s, 0s, 0s, 900ms, 0s, 0s]
+  times: List<Duration> = [0s, long_stall, 0s, 0s, 0s, 0s, 900ms, 0s]
   prompt = List.filled(8, 0s)
   (shepherd, dog, index) = each((times, prompt, 1), (prompt, times, 2))
   with_long_game(8, taking("quiet", shepherd), taking("stay", dog), each("", "--fast"), result => {
-    expect lost_turns(result, index) == [2, 3, 4, 6]
+    expect lost_turns(result, index) == [2, 3, 4, 5, 7]
     expect lost_turns(result, 3 - index).is_empty()
   })
 }
@@ -240,12 +254,12 @@ test "a slow reply that's numbered one too high isn't applied to the next turn" 
   })
 }
 
-test "the game pauses only once for a program that always leaves out the number" {
+test "the game pauses only three times for a program that always leaves out the number" {
   began = Clock.monotonic()
   dog = program(List.filled_by(5, _ => [:stdout("e\n")]))
   with_long_game(5, saying("quiet quiet quiet quiet quiet"), dog, "", result => {
     expect lost_turns(result, 2) == [1, 2, 3, 4, 5]
-    expect Clock.monotonic() - began < 2s + 2s + 6 * 200ms
+    expect Clock.monotonic() - began < 2s + 3 * 2s + 6 * 200ms
   })
 }
 
@@ -305,9 +319,9 @@ test "any pause but a steady game's for the shepherd ends with the slow reply" {
   expect six_turns_time(slow_on(4, 900ms, "low"), prompt("w"), "--fast") == 900ms
 }
 
-test "junk earns a program that's then stuck just one more pause" {
+test "junk and silence count alike toward a program's three pauses" {
   dog = program([[:stdout("1 w\n")], [:stdout("w\n")]])
-  expect six_turns_time(prompt("low"), dog, "--fast") == 5 * 200ms + 2 * 2s
+  expect six_turns_time(prompt("low"), dog, "--fast") == 5 * 200ms + 3 * 2s
 }
 
 test "the game doesn't wait for a program that has ended" {

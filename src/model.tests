@@ -6,8 +6,8 @@ import ./grid { Move }
 import ./maps
 import ./whistles { Whistle }
 
-// These are 100 times the defaults. That leaves room for each program's thoughts to run over a whole
-// second by its own small lag, so that nothing that it prints ties with the end of a turn.
+// These are 100 times the defaults. That leaves room to add a small lag to each program's thinking,
+// so that nothing that it prints ties with the end of a turn.
 pub const reply_time = 20s
 pub const grace = 200s
 const shepherd_lag = 30ms
@@ -95,7 +95,10 @@ fn Timeline.reply_by(self, time: Duration) -> Text? {
 // When the turn would end if it only had this program to wait for.
 fn Timeline.wait_ends(self, deadline: Duration, is_shepherd: Bool, is_fast: Bool) -> Duration {
   replied = @prints.first_where(((at, _)) => @reply_by(at) is not none)?.0 else forever
-  if replied <= deadline { return if is_fast { replied } else { deadline } }
+  if replied <= deadline {
+    return if is_fast { replied } else { deadline }
+  }
+
   if @answered.last_items(3) == [false, false, false] and @turn() % 10 != 0 { return deadline }
   if is_shepherd and not is_fast { deadline + grace } else { min(replied, deadline + grace) }
 }
@@ -138,7 +141,12 @@ fn around_dog(map: Str) -> Text {
 }
 
 // The replay's line for each turn, all that each program is sent, and how long the game takes.
-pub data Transcript { lines: List<Text> = [], to_shepherd: Text = "", to_dog: Text = "", time: Duration = 0s }
+pub data Transcript {
+  lines: List<Text> = [],
+  to_shepherd: Text = "",
+  to_dog: Text = "",
+  time: Duration = 0s,
+}
 
 pub fn transcript(setup: Setup, plans: [Plan], is_fast: Bool) -> Transcript {
   var expected = Transcript {}, field = Game(setup), blown = List<(Whistle, Int)>()

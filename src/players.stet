@@ -5,8 +5,13 @@ import exec
 import system
 import tasks
 import ./chatter { Chatter }
-import ./replies { Inbox, Sign }
+import ./replies { Inbox }
 import ./views { DogView }
+
+// A program is stuck once this many turns in a row are unanswered. The game then seldom pauses for
+// it, but still does now and then, so that one that has only fallen behind can catch up.
+const turns_until_stuck = 3
+const stuck_pause_interval = 10
 
 pub type Role = shepherd | dog
 
@@ -25,10 +30,8 @@ pub type Player {
   pub readonly chatter: Chatter = Chatter(),
   // How the program ended, if it has.
   ending: exec.ExitStatus? = none,
-  // What its output suggested by the end of the last turn, including any pause.
-  last_sign: Sign = :activity,
-  // It has done again what a pause didn't cure: printed nothing, or misnumbered its reply.
-  is_stuck: Bool = false,
+  // How many turns in a row, up to the last, have ended with no reply, even a slow one.
+  unanswered_turns: Size = 0,
 }
 
 // Dropping this kills both programs, and anything that they started.
@@ -60,11 +63,14 @@ pub fn Player.quit(self) -> exec.ExitStatus? {
 
 fn Player.is_thinking(self) -> Bool { not @inbox.has_reply and @ending is none }
 
-fn Player.is_owed_a_pause(self) -> Bool { @is_thinking() and not @is_stuck }
+// Whatever else a program has printed can't show whether it's still thinking, so that's ignored.
+fn Player.is_owed_a_pause(self) -> Bool {
+  is_stuck = @unanswered_turns >= turns_until_stuck
+  @is_thinking() and (not is_stuck or @inbox.turn % stuck_pause_interval == 0)
+}
 
-fn Player.close_turn(edit self) {
-  @inbox.close()
-  @is_stuck = @last_sign is not :activity and @inbox.sign() == @last_sign
+fn Player.end_turn(edit self) {
+  @unanswered_turns = if @inbox.has_reply { 0 } else { @unanswered_turns + 1 }
 }
 
 // Sends both views at once, and leaves what came back in each player's inbox.
@@ -99,9 +105,9 @@ pub fn Players.ask(edit self, turn: Int, shepherd_view: Str, dog_view: DogView, 
 
   limit = if turn == 1 { timing.reply + timing.grace } else { timing.reply }
   @wait_for_replies(limit, timing.is_steady)
-  for role in Role.all { @of(role).close_turn() }
+  for role in Role.all { @of(role).inbox.close() }
   @pause_for_slow_replies(timing)
-  for role in Role.all { @of(role).last_sign = @of(role).inbox.sign() }
+  for role in Role.all { @of(role).end_turn() }
 }
 
 fn Players.wait_for_replies(edit self, limit: Duration, is_steady: Bool) {

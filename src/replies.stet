@@ -18,15 +18,8 @@ pub type Inbox {
   reply: List<u8>? = none,
   // The first line that belongs to no turn so far. It explains a turn that gets no reply.
   stray: List<u8>? = none,
-  // What the latest line other than the reply suggests, whether it came in time or not.
-  latest: Sign = :silence,
 }
   claim if @reply is some(line) { turn_of(line) == @turn }
-
-// What a program's output in one turn suggests that it's doing. A misnumbered line, such as "ne",
-// would be a reply if it had the right number, so the program has probably finished with the turn.
-// An earlier turn's reply is activity, since the program is then catching up.
-pub type Sign = silence | misnumbered | activity
 
 pub type Answer<T> = given(T) | garbled(line: Text) | slow
 
@@ -71,21 +64,7 @@ fn Inbox.receive_line(edit self, take line: List<u8>) {
   }
 
   is_old_reply = number is some(earlier) and 1 <= earlier < @turn
-  @latest = if looks_like_reply(line) and not is_old_reply { :misnumbered } else { :activity }
   if @is_open and @stray is none and not is_old_reply { @stray = line }
-}
-
-pub fn Inbox.sign(self) -> Sign {
-  if @has_reply or not @unfinished.is_empty() { :activity } else { @latest }
-}
-
-// Whether the line is one of the game's words, alone or after any number.
-fn looks_like_reply(line: [u8]) -> Bool {
-  words = line.words().list()
-  count = if turn_of(line) is none { 1 } else { 2 }
-  if words.size != count { return false }
-  word = words[count - 1].utf8_lossy().lower_ascii()
-  word == "quiet" or Whistle.from_name(word) is not none or Move.from_name(word) is not none
 }
 
 fn turn_of(line: [u8]) -> Int? { (try line.words().first()).to_int() }

@@ -70,12 +70,6 @@ test "no other number is taken for this turn's, however alike they look" {
     is :garbled(_)
 }
 
-test "only a finished line with a game's word, and at most a number before it, is misnumbered" {
-  expect on_turn_7(each("ne\n", " Quiet \n", "8 low\n", "0 stay\n")).sign() == :misnumbered
-  expect on_turn_7(each("ne", "ne\nhmm", "\n", "8\n", "going ne\n", "8 ne ne\n", "8 woof\n")).sign()
-    == :activity
-}
-
 // The kinds of line that a dog may print during turn 7.
 table Line | text: Str {
   north    | "7 n"
@@ -117,10 +111,4 @@ test "any lines, before and after the time is up, give the answer that NOTES.md 
 
   expect inbox.dog_answer() == expected
   expect inbox.has_reply == (not replies.is_empty() or has_late_reply)
-  expect inbox.sign() == match (in_time + late).last() {
-    _ if not replies.is_empty() or has_late_reply => :activity
-    none => :silence
-    some(:later) => :misnumbered
-    some(_) => :activity
-  }
 }
