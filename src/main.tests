@@ -420,6 +420,28 @@ test "a whole game with a program that never answers takes 88 s" {
   expect watched.pauses.size == 23 and 88s <= watched.time <= 88100ms
 }
 
+test "a program that counts from 0 is told which turn it answered" {
+  watched = watch(5, (turn, _) => [:stdout("{turn - 1} e\n")])
+  expect watched.losses[0] == `1 (garbled: "0 e")`
+  for turn in 2..=5 {
+    expect watched.losses[turn - 1] == "{turn} (answered turn {turn - 1})"
+  }
+}
+
+test "a program that leaves out the line end is told so" {
+  watched = watch(5, (turn, _) => [:stdout("{turn} e")])
+  for turn in 1..=5 {
+    expect watched.losses[turn - 1] == "{turn} (no line end after \"{turn} e\")"
+  }
+}
+
+test "a garbled line comes before an earlier turn's reply, and that before half a line" {
+  (junk, loss) = each(("", "3 (answered turn 2)"), ("oops\n", `3 (garbled: "oops")`))
+  watched =
+    watch(5, (turn, reply) => [if turn == 3 { :stdout("2 e\n1 e\n{junk}3 e") } else { reply }])
+  expect watched.losses == [loss]
+}
+
 test "a program that ends stops the game, after its last reply has counted" {
   dog = Script { steps: [:read_until("end\n"), :stdout("1 s\n")], code: 7 }
   with_game(saying("quiet quiet quiet"), dog, "", result => {
