@@ -114,6 +114,14 @@ fn Timeline.loss(self, word: Str, deadline: Duration, end: Duration) -> Text? {
       is_earlier = number_of(line) is some(number) and 1 <= number < @turn()
       if not is_earlier { return "lost the turn (garbled: \"{line}\")" }
     }
+
+    if @lines_by(deadline).first() is some(line) {
+      return "lost the turn (answered turn {line.cut(' ').0})"
+    }
+
+    if @text_by(end).split('\n').last() is some(half) and not half.is_empty() {
+      return "lost the turn (no line end after \"{half}\")"
+    }
   }
 
   "lost the turn (too slow)"
