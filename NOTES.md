@@ -36,8 +36,8 @@
 - A turn's reply is the first line that begins with its number. Case and extra spaces don't matter,
   and a line of over 80 bytes is garbled.
 - Half a line is dropped when the next turn starts, and what follows it is read as a new line.
-- Other lines are ignored. If no reply comes, the replay shows the first of them as garbled, unless
-  it has an earlier turn's number.
+- Other lines are ignored. If several could explain a lost turn, the replay gives the first. It
+  quotes at most 81 bytes of a line, or of half of one.
 - Without `--fast`, each turn takes its full time, and a pause for the shepherd takes the whole
   grace, so that the dog can't tell how long the shepherd thought.
 - Up to 8 KB of each program's standard error is shown for each turn.

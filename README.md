@@ -85,6 +85,18 @@ any pause. If your last three turns were all unanswered, you only get a pause in
 so on. Each program is counted separately. A reply that outlasts its pause, or gets none, can lose
 later turns too.
 
+For an unanswered turn, the replay gives the first of these reasons that applies:
+
+| `lost the turn` | |
+|-|-|
+| `(garbled: "north")` | In the turn's time, a line came with neither its number nor an earlier turn's. |
+| `(answered turn 1)` | In the turn's time, a line came with an earlier turn's number. Turns count from 1. |
+| `(no line end after "2 e")` | Half a line was left at the end of the turn, including any pause. |
+| `(too slow)` | Anything else |
+
+A reply with the right number is `too slow` if it comes in the pause, and `garbled` if it comes in
+time with a wrong word.
+
 To debug, print to standard error, which is shown after each turn.
 
 Each program runs in a sandbox. It can read its own file and the system's programs and libraries,

@@ -2,7 +2,7 @@
 import printf
 import ./game { Game, Outcome, Setup }
 import ./grid { Move }
-import ./replies { Answer }
+import ./replies { Answer, Loss }
 import ./whistles { Blown, Whistle }
 
 // One turn as it was played.
@@ -76,8 +76,7 @@ pub fn Entry.line(self) -> Text {
 
 fn Entry.whistled(self) -> Text {
   match @shepherd {
-    :slow => too_slow
-    :garbled(line) => garbled(line)
+    :lost(loss) => describe(loss)
     :given(_) => match @outcome.whistling {
       :quiet => "kept quiet"
       :blown(whistle, due) => "whistled {whistle.name}, due on turn {due}"
@@ -88,19 +87,25 @@ fn Entry.whistled(self) -> Text {
 
 fn Entry.done(self) -> Text {
   match @dog {
-    :slow => too_slow
-    :garbled(line) => garbled(line)
+    :lost(loss) => describe(loss)
     :given(:stay) => "stayed"
     :given(move) if @outcome.is_dog_blocked => "was blocked going {move.name}"
     :given(move) => "ran {move.name}"
   }
 }
 
-const too_slow = "lost the turn (too slow)"
+fn describe(loss: Loss) -> Text {
+  reason = match loss {
+    :garbled(line) => "garbled: {quoted(line)}"
+    :answered_earlier(turn) => "answered turn {turn}"
+    :no_line_end(text) => "no line end after {quoted(text)}"
+    :slow => "too slow"
+  }
 
-fn garbled(line: Str) -> Text {
-  "lost the turn (garbled: \"{printf.replace_control_chars(line)}\")"
+  "lost the turn ({reason})"
 }
+
+fn quoted(text: Str) -> Text { "\"{printf.replace_control_chars(text)}\"" }
 
 pub fn closing(game: Game) -> Text {
   turns = game.turns_played.with_noun("turn", "turns")

@@ -2,10 +2,10 @@ test "the replay says what was whistled, heard and done" {
   var played = Game(Setup { seed: 1, sheep: 2, turns: 9, whistles: 1 })
   var text = opening(played.setup)
   text += play_turn(edit played, :given(:low), :given(:n)).line()
-  text += play_turn(edit played, :given(:high), :slow).line()
-  text += play_turn(edit played, :slow, :given(:n)).line()
-  text += play_turn(edit played, :garbled("\u{1b}[2J"), :given(:stay)).line()
-  text += play_turn(edit played, :given(none), :garbled("5 woof")).line()
+  text += play_turn(edit played, :given(:high), :lost(:slow)).line()
+  text += play_turn(edit played, :lost(:slow), :given(:n)).line()
+  text += play_turn(edit played, :lost(:garbled("\u{1b}[2J")), :given(:stay)).line()
+  text += play_turn(edit played, :given(none), :lost(:garbled("5 woof"))).line()
   expect text + closing(played) == """
     Seed 1: 2 sheep, 9 turns, 1 whistle.
     turn 1 | shepherd whistled low, due on turn 2 | dog ran n | 0 penned
@@ -17,6 +17,11 @@ test "the replay says what was whistled, heard and done" {
     Score: 0
 
     """
+}
+
+test "half a line is made safe to show" {
+  expect describe(:no_line_end("2 e\r\u{1b}"))
+    == "lost the turn (no line end after \"2 e\u{fffd}\u{fffd}\")"
 }
 
 test "a whistle that's still on its way when the game ends has been spent" {

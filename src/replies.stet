@@ -18,10 +18,14 @@ pub type Inbox {
   reply: List<u8>? = none,
   // The first line that belongs to no turn so far. It explains a turn that gets no reply.
   stray: List<u8>? = none,
+  // The number of the first line for an earlier turn that came in this turn's time.
+  earlier_turn: Int? = none,
 }
   claim if @reply is some(line) { turn_of(line) == @turn }
 
-pub type Answer<T> = given(T) | garbled(line: Text) | slow
+pub type Answer<T> = given(T) | lost(Loss)
+
+pub type Loss = garbled(line: Text) | answered_earlier(turn: Int) | no_line_end(after: Text) | slow
 
 // Each turn gets a new Inbox, so nothing is left over from the last, not even half a line.
 pub fn Inbox.new(turn: Int) -> Inbox { Inbox { turn } }
@@ -60,11 +64,11 @@ fn Inbox.receive_line(edit self, take line: List<u8>) {
   if number == @turn {
     if @is_open and @reply is none { @reply = line }
     @has_reply = true
-    return
+  } else if number is some(earlier) and 1 <= earlier < @turn {
+    if @is_open and @earlier_turn is none { @earlier_turn = earlier }
+  } else if @is_open and @stray is none {
+    @stray = line
   }
-
-  is_old_reply = number is some(earlier) and 1 <= earlier < @turn
-  if @is_open and @stray is none and not is_old_reply { @stray = line }
 }
 
 fn turn_of(line: [u8]) -> Int? { (try line.words().first()).to_int() }
@@ -81,17 +85,23 @@ fn Inbox.word(self) -> Text? { word_of(try @reply) }
 pub spec fn Inbox.says(self, word: Str) -> Bool { @reply is some(line) and word_of(line) == word }
 
 // Why a turn with no usable reply was lost.
-fn Inbox.lost<T>(self) -> Answer<T> {
+fn Inbox.loss(self) -> Loss {
   if @reply is some(line) { return :garbled(line.utf8_lossy()) }
-  if not @has_reply and @stray is some(line) { return :garbled(line.utf8_lossy()) }
-  :slow
+  if @has_reply { return :slow }
+  if @stray is some(line) { return :garbled(line.utf8_lossy()) }
+  if @earlier_turn is some(turn) { return :answered_earlier(turn) }
+  if @unfinished.is_empty() { :slow } else { :no_line_end(@unfinished.utf8_lossy()) }
 }
 
 pub fn Inbox.dog_answer(self) -> Answer<Move> {
   claim if result is :given(_) { @reply is some(line) and turn_of(line) == @turn }
   claim every choice: Move { (result == :given(choice)) == @says(choice.name) }
 
-  if @word() is some(word) and Move.from_name(word) is some(move) { :given(move) } else { @lost() }
+  if @word() is some(word) and Move.from_name(word) is some(move) {
+    :given(move)
+  } else {
+    :lost(@loss())
+  }
 }
 
 // The whistle is none if the shepherd chose to keep quiet.
@@ -100,7 +110,7 @@ pub fn Inbox.shepherd_answer(self) -> Answer<Whistle?> {
   claim every choice: Whistle { (result == :given(choice)) == @says(choice.name) }
   claim (result == :given(none)) == @says("quiet")
 
-  word = @word() else return @lost()
+  word = @word() else return :lost(@loss())
   if word == "quiet" { return :given(none) }
-  if Whistle.from_name(word) is some(whistle) { :given(whistle) } else { @lost() }
+  if Whistle.from_name(word) is some(whistle) { :given(whistle) } else { :lost(@loss()) }
 }

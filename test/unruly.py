@@ -27,7 +27,7 @@ player("dog", """
 """)
 result = play("--fast --turns 3 --time 1s")
 expect(column(result, 1), ["shepherd kept quiet"] * 3)
-expect(column(result, 2), ["dog stayed", f"dog {SLOW}", f"dog {SLOW}"])
+expect(column(result, 2), ["dog stayed"] + [f'dog lost the turn (no line end after "{"x" * 81}")'] * 2)
 assert len(result.stderr) < 3 * 8300
 
 # The game also goes on past a shepherd that lets its input fill up, or closes its pipes.
