@@ -480,6 +480,30 @@ test "debugging prints are shown with their program's name, and cost nothing" {
   })
 }
 
+test "the reason for a crash is shown, even after a flood of prints" {
+  (name, word) = each(("dog", "stay"), ("shepherd", "quiet"))
+  steps: List<ScriptStep> = [
+    :read_until("end\n"),
+    :stdout("1 {word}\n"),
+    :read_until("end\n"),
+    :stderr("1234567\n".repeat(2000)),
+    :stderr("crashed\n"),
+  ]
+  crashing = Script { steps, code: 1 }
+  (shepherd, dog) = if name == "dog" {
+    (prompt("quiet"), crashing)
+  } else {
+    (crashing, prompt("stay"))
+  }
+
+  with_game(shepherd, dog, each("", "--fast"), result => {
+    line = "{name}: 1234567\n"
+    gap = "{name}: (some of this turn's messages are left out)\n"
+    expect result.stderr == "{line.repeat(512)}{gap}{line.repeat(511)}{name}: crashed\n"
+    expect result.exit_code == 1 and result.stdout.contains("stopped on turn 2, because the {name}")
+  })
+}
+
 test "an option that's out of range is refused before anything runs" {
   option = each("--sheep 0", "--sheep 82", "--turns 0", "--whistles -1", "--time 0s", "--seed -1")
   with_game(saying(""), saying(""), option, result => {
