@@ -10,6 +10,13 @@ pub type Chatter { kept: List<u8> = [], is_cut_short: Bool = false }
 pub fn Chatter.new() -> Chatter { Chatter {} }
 
 pub fn Chatter.receive(edit self, bytes: [u8]) {
+  // However much is written, how it began and how it ended are kept, and all of it if it fits.
+  spec written = old @kept + bytes
+  claim @kept.first_items(4096) == written.first_items(4096)
+  claim @kept.last_items(4096) == written.last_items(4096)
+  claim if written.size <= 8192 { @kept == written }
+  claim @is_cut_short == (old @is_cut_short or written.size > 8192)
+
   room = max_bytes_per_turn - @kept.size
   @kept.extend(bytes.first_items(room))
   if bytes.size > room { @is_cut_short = true }
