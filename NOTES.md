@@ -26,6 +26,7 @@
    last three turns were unanswered.
 6. No sheep is lost or counted twice, and no two animals share a square.
 7. The replay shows what was really whistled, heard and done.
+8. What a program last wrote to standard error before it ended is always shown.
 
 ## Other rules
 - A whistle's delay is fixed by where the dog was when it was blown. Two can arrive in one turn.
@@ -40,6 +41,5 @@
   quotes at most 81 bytes of a line, or of half of one.
 - Without `--fast`, each turn takes its full time, and a pause for the shepherd takes the whole
   grace, so that the dog can't tell how long the shepherd thought.
-- Up to 8 KB of each program's standard error is shown for each turn.
 - A sandboxed program gets none of the user's variables, and a PATH of just the system's folders.
 - When the game or the referee ends, both programs are killed, with anything that they started.

@@ -97,7 +97,8 @@ For an unanswered turn, the replay gives the first of these reasons that applies
 A reply with the right number is `too slow` if it comes in the pause, and `garbled` if it comes in
 time with a wrong word.
 
-To debug, print to standard error, which is shown after each turn.
+To debug, print to standard error, which is shown after each turn. Of more than 8,192 bytes in a
+turn, you see the first 4,096 and the last 4,096, so the reason for a crash isn't lost.
 
 Each program runs in a sandbox. It can read its own file and the system's programs and libraries,
 but it can't write files, open sockets, send signals or start other programs. For a language that

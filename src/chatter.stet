@@ -2,10 +2,10 @@
 // until the turn is over, so that a slow terminal can't use up anyone's time.
 import printf
 
-const max_bytes_per_turn = 8192
+// Of a flood, this much is kept from each end, since the reason for a crash comes last.
+const bytes_per_end = 4096
 
-pub type Chatter { kept: List<u8> = [], is_cut_short: Bool = false }
-  where kept.size <= max_bytes_per_turn
+pub type Chatter { kept: List<u8> = [], has_gap: Bool = false } where kept.size <= 2 * bytes_per_end
 
 pub fn Chatter.new() -> Chatter { Chatter {} }
 
@@ -15,22 +15,29 @@ pub fn Chatter.receive(edit self, bytes: [u8]) {
   claim @kept.first_items(4096) == written.first_items(4096)
   claim @kept.last_items(4096) == written.last_items(4096)
   claim if written.size <= 8192 { @kept == written }
-  claim @is_cut_short == (old @is_cut_short or written.size > 8192)
+  claim @has_gap == (old @has_gap or written.size > 8192)
 
-  room = max_bytes_per_turn - @kept.size
-  @kept.extend(bytes.first_items(room))
-  if bytes.size > room { @is_cut_short = true }
+  var joined = replace(edit @kept, [])
+  joined.extend(bytes)
+  if joined.size > 2 * bytes_per_end {
+    joined.remove_range(bytes_per_end, joined.size - bytes_per_end)
+    @has_gap = true
+  }
+
+  @kept = joined
+}
+
+pub fn Chatter.lines(self) -> List<Text> {
+  if not @has_gap { return safe_lines(@kept) }
+  var lines = safe_lines(@kept.first_items(bytes_per_end))
+  lines.push("(some of this turn's messages are left out)")
+  lines + safe_lines(@kept.last_items(bytes_per_end))
 }
 
 // The lines, made safe to show on a terminal.
-pub fn Chatter.lines(self) -> List<Text> {
-  text = @kept.utf8_lossy().replace("\t", "    ")
-  var lines = text.lines().map(line => printf.replace_control_chars(line))
-  if @is_cut_short {
-    lines.push("(the rest of this turn's messages are left out)")
-  }
-
-  lines
+fn safe_lines(bytes: [u8]) -> List<Text> {
+  text = bytes.utf8_lossy().replace("\t", "    ")
+  text.lines().map(line => printf.replace_control_chars(line))
 }
 
 expect Chatter().lines().is_empty()
@@ -41,14 +48,17 @@ test "lines are put together from pieces, without their control characters" {
   expect chatter.lines() == ["x =    1", "\u{fffd}[2J"]
 }
 
-test "a flood is cut short, and says so" {
+test "a flood loses its middle, and says so on a line of its own" {
+  text = "a".repeat(4096) + "-".repeat(each(1, 20_000)) + "z".repeat(4096)
   var chatter = Chatter()
-  for _ in 0..3 { chatter.receive("a".repeat(5000)) }
-  expect chatter.lines() is [first, last] and first.size == 8192 and last.contains("left out")
+  for piece in text.bytes.chunks(each(100, 5000, 65536)) { chatter.receive(piece) }
+  expect chatter.lines()
+    == ["a".repeat(4096), "(some of this turn's messages are left out)", "z".repeat(4096)]
 }
 
 test "exactly 8 KB isn't cut short" {
+  text = each("a".repeat(8192), "a{"é".repeat(4095)}z")
   var chatter = Chatter()
-  chatter.receive("a".repeat(8192))
-  expect chatter.lines().size == 1
+  chatter.receive(text)
+  expect chatter.lines() == [text]
 }
