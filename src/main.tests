@@ -504,6 +504,20 @@ test "the reason for a crash is shown, even after a flood of prints" {
   })
 }
 
+test "the reason for a crash is shown, even if it comes with the game's last reply" {
+  flood = "1234567\n".repeat(each(1, 8192, 30000))
+  steps: List<ScriptStep> = [
+    :read_until("end\n"),
+    :stderr(flood),
+    :stdout("1 s\n"),
+    :stderr("crashed\n"),
+  ]
+  with_long_game(1, saying("quiet"), Script { steps, code: 1 }, "--fast", result => {
+    expect result.stderr.lines().last() == "dog: crashed"
+    expect result.exit_code == 0 and column(result, 2) == "dog ran s"
+  })
+}
+
 test "an option that's out of range is refused before anything runs" {
   option = each("--sheep 0", "--sheep 82", "--turns 0", "--whistles -1", "--time 0s", "--seed -1")
   with_game(saying(""), saying(""), option, result => {
