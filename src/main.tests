@@ -518,6 +518,37 @@ test "the reason for a crash is shown, even if it comes with the game's last rep
   })
 }
 
+table GameEnd   | exit_code: Int {
+  last_turn     | 0
+  partner_ends  | 1
+  replay_closed | 141
+}
+
+test "however a game ends, what a program last wrote to standard error is shown, and just once" {
+  (end, is_dog, stays_running) = (each(GameEnd.all), each(true, false), each(true, false))
+  (name, word, partner, partner_word) = if is_dog {
+    ("dog", "stay", "shepherd", "quiet")
+  } else {
+    ("shepherd", "quiet", "dog", "stay")
+  }
+
+  // The larger flood is as much as the referee reads at once.
+  flood = "1234567\n".repeat(each(1, 8192))
+  var steps: List<ScriptStep> = [:read_until("end\n"), :sleep(each(100ms, 3s))]
+  steps.extend([:stderr(flood), :stdout("1 {word}\n"), :stderr("goodbye\n")])
+  if stays_running { steps.push(:read_to_end) }
+  scenarios.run(main, autostart: false, () => {
+    install(name, Script { steps })
+    install(partner, if end is :partner_ends { Script {} } else { saying(partner_word) })
+    turns = if end is :last_turn { 1 } else { 9 }
+    running = start_command("play shepherd dog --turns {turns} {each("", "--fast")}")
+    _ = tasks.sleep(90ms)
+    if end is :replay_closed { running.close_output() }
+    expect running.wait_for_exit(5s) == end.exit_code
+    expect running.stderr().count("{name}: goodbye\n") == 1
+  })
+}
+
 test "an option that's out of range is refused before anything runs" {
   option = each("--sheep 0", "--sheep 82", "--turns 0", "--whistles -1", "--time 0s", "--seed -1")
   with_game(saying(""), saying(""), option, result => {
