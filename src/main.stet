@@ -41,11 +41,15 @@ fn play(shepherd: Path, dog: Path, options: Options) -> u8 {
   setup = Setup { seed, sheep: options.sheep, turns: options.turns, whistles: options.whistles }
   timing = Timing { reply: options.time, grace: options.grace, is_steady: not options.fast }
   is_sandboxed = not options.no_sandbox
-  pair = Players(launch.start(shepherd, is_sandboxed), launch.start(dog, is_sandboxed)) catch e {
+  var pair = Players(
+    launch.start(shepherd, is_sandboxed),
+    launch.start(dog, is_sandboxed),
+  ) catch e {
     return io.report(2, "sheepdog: {e}")
   }
 
-  is_finished = referee.run(setup, pair, timing, not options.no_maps) catch e {
+  is_finished = referee.run(setup, edit pair, timing, not options.no_maps) catch e {
+    referee.dismiss(edit pair)
     return if e.reason is :closed {
       141
     } else {

@@ -27,7 +27,7 @@ pub data Timing {
 
 pub type Player {
   pub readonly inbox: Inbox,
-  pub readonly chatter: Chatter = Chatter(),
+  chatter: Chatter = Chatter(),
   // How the program ended, if it has.
   ending: exec.ExitStatus? = none,
   // How many turns in a row, up to the last, have ended with no reply, even a slow one.
@@ -54,6 +54,11 @@ pub fn Players.of(self, role: Role) -> edit Player {
     :shepherd => @shepherd
     :dog => @dog
   }
+}
+
+// What the program has written to standard error since this was last called.
+pub fn Players.take_chatter(edit self, role: Role) -> Chatter {
+  replace(edit @of(role).chatter, Chatter())
 }
 
 // How the program ended, if it did so without replying to this turn.
@@ -91,10 +96,7 @@ pub fn Players.ask(edit self, turn: Int, shepherd_view: Str, dog_view: DogView, 
   // What's left in the inboxes is for this turn.
   claim @shepherd.inbox.turn == turn and @dog.inbox.turn == turn
 
-  for role in Role.all {
-    @of(role).inbox = Inbox(turn)
-    @of(role).chatter = Chatter()
-  }
+  for role in Role.all { @of(role).inbox = Inbox(turn) }
 
   // A send only fails if the program has closed its input, and it then has no view to reply to.
   _ = @running.send(:dog, dog_view.message())
@@ -133,6 +135,12 @@ fn Players.pause_for_slow_replies(edit self, timing: Timing) {
   deadline = Clock.monotonic() + timing.grace
   while (is_steady or @shepherd.is_owed_a_pause() or @dog.is_owed_a_pause())
     and @listen(deadline) {}
+}
+
+// Kills both programs, and reads all that they left in their pipes.
+pub fn Players.stop(edit self) {
+  for role in Role.all { @running.stop(role) }
+  while not @running.is_empty() { _ = @listen(Clock.monotonic() + forever) }
 }
 
 // Waits for news from either program, and handles it. Returns whether there's time left.

@@ -9,7 +9,7 @@ import ./replies { Inbox }
 import ./views
 
 // Returns false if the game was cut short because a program ended.
-pub fn run(setup: Setup, take players: Players, timing: Timing, shows_maps: Bool) -> Bool {
+pub fn run(setup: Setup, edit players: Players, timing: Timing, shows_maps: Bool) -> Bool {
   // The programs are asked once for each turn, with the views of the game as it stands then.
   claim before Players.ask(_, turn, _, _, _) { turn == Players.ask.calls.size + 1 }
   claim before Players.ask(_, turn, shepherd_view, _, _) {
@@ -38,15 +38,18 @@ pub fn run(setup: Setup, take players: Players, timing: Timing, shows_maps: Bool
     invariant game.turns_played == Players.ask.calls.size
 
     players.ask(game.turn(), views.for_shepherd(game), views.for_dog(game), timing)
-    print_chatter(players)
     quits = describe_quits(players, game.turn())
-    if not quits.is_empty() { break }
+    if not quits.is_empty() {
+      dismiss(edit players)
+      break
+    }
 
     entry = replay.play_turn(
       edit game,
       players.shepherd.inbox.shepherd_answer(),
       players.dog.inbox.dog_answer(),
     )
+    if game.is_over() { dismiss(edit players) } else { print_chatter(edit players) }
     print_frame(entry.line(), game, shows_maps)
   }
 
@@ -58,9 +61,15 @@ fn print_frame(line: Str, game: Game, shows_maps: Bool) {
   io.write_stdout(if shows_maps { "{line}{maps.whole(game.paddock)}\n" } else { "{line}" })
 }
 
-fn print_chatter(players: Players) {
+// Ends both programs before showing the last turn's messages, so that none is left unread.
+pub fn dismiss(edit players: Players) {
+  players.stop()
+  print_chatter(edit players)
+}
+
+fn print_chatter(edit players: Players) {
   for role in Role.all {
-    for line in players.of(role).chatter.lines() { io.print_error("{role.name}: {line}") }
+    for line in players.take_chatter(role).lines() { io.print_error("{role.name}: {line}") }
   }
 }
 

@@ -66,6 +66,18 @@ result = play("--fast --time 30s", exit_code=1)
 assert "stopped on turn 2, because the shepherd exited with code 1." in result.stdout, result
 assert result.stderr.endswith("shepherd: IndexError: list index out of range\n"), result
 
+# They see it even if it's behind a flood that's still in the pipe when the game's last reply comes.
+player("shepherd", """
+    import fcntl
+    fcntl.fcntl(2, 1031, 1 << 19)  # F_SETPIPE_SZ
+    os.write(2, b'1234567\\n' * 60000 + b'crashed\\n')
+    print(turn, 'quiet')
+    sys.exit(1)
+""")
+line = "shepherd: 1234567\n"
+gap = "shepherd: (some of this turn's messages are left out)\n"
+expect(play("--fast --turns 1 --time 30s").stderr, line * 512 + gap + line * 511 + "shepherd: crashed\n")
+
 player("shepherd", "os.kill(os.getpid(), 9)")
 result = play("--fast --no-sandbox --time 30s", exit_code=1)
 assert "stopped on turn 1, because the shepherd was killed by signal 9." in result.stdout, result
