@@ -85,6 +85,9 @@ any pause. If your last three turns were all unanswered, you only get a pause in
 so on. Each program is counted separately. A reply that outlasts its pause, or gets none, can lose
 later turns too.
 
+Only the number says which turn a line is for. One that comes in a turn's time with that turn's
+number is its reply, whatever was meant, even a debugging print or a late reply numbered too high.
+
 For an unanswered turn, the replay gives the first of these reasons that applies:
 
 | `lost the turn` | |
@@ -98,7 +101,8 @@ A reply with the right number is `too slow` if it comes in the pause, and `garbl
 time with a wrong word.
 
 To debug, print to standard error, which is shown after each turn. Of more than 8,192 bytes in a
-turn, you see the first 4,096 and the last 4,096, so the reason for a crash isn't lost.
+turn, you see the first 4,096 and the last 4,096, so the reason for a crash isn't lost. If you stop
+the referee with Ctrl-C, the unfinished turn's messages aren't shown.
 
 Each program runs in a sandbox. It can read its own file and the system's programs and libraries,
 but it can't write files, open sockets, send signals or start other programs. For a language that
@@ -129,7 +133,10 @@ Proved:
   into the pen. That each sheep then takes the step that it chose is only tested.
 - **The score** is as the rules say, and with the same options, more sheep always beat fewer.
 - **The replay's record** of a turn has the real replies, the whistles blown and heard, whether the
-  dog was blocked, and the number penned. Wording and printing it are only tested.
+  dog was blocked, and the number penned. Working out why a turn was lost, and wording and printing
+  the record, are only tested.
+- **Standard error.** Of what's read from a program in a turn, the first and last 4,096 bytes are
+  kept, and all of it if there are at most 8,192. Reading it all and printing it are only tested.
 
 The compiler checks that the game's rules can't reach a clock, a file or any randomness but the
 seed's, so the same seed and moves always give the same sheep and score.

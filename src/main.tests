@@ -420,6 +420,11 @@ test "a whole game with a program that never answers takes 88 s" {
   expect watched.pauses.size == 23 and 88s <= watched.time <= 88100ms
 }
 
+test "a line with the turn's number is its reply, even if it was meant for the turn before" {
+  watched = watch(5, (turn, _) => if turn == 4 { [:sleep(300ms), :stdout("5 woof\n")] } else { [] })
+  expect watched.losses == too_slow([1, 2, 3, 4]) + [`5 (garbled: "5 woof")`]
+}
+
 test "a program that counts from 0 is told which turn it answered" {
   watched = watch(5, (turn, _) => [:stdout("{turn - 1} e\n")])
   expect watched.losses[0] == `1 (garbled: "0 e")`
