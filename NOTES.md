@@ -1,21 +1,24 @@
 # Notes
 
 ## Open questions
-- **Should Ctrl-C show the unfinished turn's standard error?** A signal ends the referee at once, so
-  what the programs wrote since the last finished turn is lost. That's the one exception to rule 8.
+None.
 
 ## Rules that must always hold
 1. The dog is told only what's near it and the whistles that have reached it.
 2. The dog hears the shepherd's whistles in the order blown, each once, and never more than the game allows.
 3. A whistle takes longer to reach a dog that's farther away, and is heard after just the delay that
    the shepherd was told.
-4. The same seed and moves always give the same sheep and score, in later versions too.
+4. The same seed, options and moves always give the same sheep, gates and score, in later versions too.
 5. A slow or garbled reply loses one turn, and is never applied to the next. A slow reply that comes
    within the grace loses only its own turn, whatever was printed before it, unless that program's
    last three turns were unanswered. README.md gives this rule's two limits.
 6. No sheep is lost or counted twice, and no two animals share a square.
 7. The replay shows what was really whistled, heard and done.
-8. What a program last wrote to standard error before it ended is always shown.
+8. What a program last wrote to standard error before it ended is always shown, except that Ctrl-C or
+   another signal to the referee may lose the unfinished turn's.
+9. The dog can learn of the gates only by whistles. With the same seed and replies, every turn's dog
+   view and sheep are the same with gates as without.
+10. A gate scores at most once, only in its order, and never in a turn after the first sheep was penned.
 
 ## Other rules
 - A whistle's delay is fixed by where the dog was when it was blown. Two can arrive in one turn.
@@ -23,6 +26,11 @@
 - A dog that loses a turn is still sent that turn's view and whistles.
 - The dog starts two squares south of the shepherd, and may cross the pen. The flock starts at the
   other end, in an area of 9 by 9, so there can be at most 81 sheep.
+- The fence is the ring of `#` on the map, so a gate's middle has at least 4 squares between it and that.
+- The whole flock includes a sheep that's penned in the turn when a gate is judged.
+- Gates that are left when the turns run out, or a program ends, aren't called missed, and stay on
+  the last map.
+- Without gates, the replay doesn't mention them.
 - Replies keep the turn's number. A turn's reply is the first line in its time that begins with its
   number, whatever was meant. Case and extra spaces don't matter, and over 80 bytes is garbled.
 - Half a line is dropped when the next turn starts, and what follows it is read as a new line.
