@@ -1,5 +1,6 @@
 // A whole game as a value: its turns and its score.
 import random
+import ./course { Course, GateCount }
 import ./grid { Move }
 import ./paddock { FlockSize, Paddock, lay_out }
 import ./whistles { Air, Whistle }
@@ -10,11 +11,12 @@ const points_per_spare_whistle = 5
 // The upper limit only keeps the score from overflowing.
 pub type Turns = Int where 1 <= it <= 1 << 56
 
-pub data Setup { seed: u64, sheep: FlockSize, turns: Turns, whistles: Size }
+pub data Setup { seed: u64, sheep: FlockSize, gates: GateCount = 0, turns: Turns, whistles: Size }
 
 pub type Game {
   pub readonly setup: Setup,
   pub readonly paddock: Paddock,
+  pub readonly course: Course,
   pub readonly air: Air,
   pub readonly turns_played: Size = 0,
   // What the dog hears at the start of the coming turn.
@@ -22,6 +24,7 @@ pub type Game {
   rng: random.Rng,
 }
   claim @air.allowed == @setup.whistles
+  claim @course.gates.size == @setup.gates
   claim @turns_played <= @setup.turns
   claim @paddock.sheep.size + @paddock.penned == @setup.sheep
   claim every square in @paddock.sheep { not @paddock.is_pen(square) }
@@ -45,7 +48,11 @@ pub fn Game.new(setup: Setup) -> Game uses nothing {
 
   var rng = random.new(setup.seed)
   field = lay_out(setup.sheep, edit rng)
-  Game { setup, paddock: field, air: Air(setup.whistles), rng }
+
+  // The gates have their own random numbers, so that the sheep do the same with them as without.
+  var gate_rng = random.stream(setup.seed, 1)
+  gates = course.lay_out(setup.gates, field, edit gate_rng)
+  Game { setup, paddock: field, course: gates, air: Air(setup.whistles), rng }
 }
 
 // The number of the coming turn, counting from 1.

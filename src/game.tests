@@ -55,6 +55,13 @@ test "a whistle's delay depends on where the dog was when it was blown" {
   expect game.play(none, :stay).whistling == :quiet and game.heard.is_empty()
 }
 
+test "only the seed and the flock fix the gates, and adding one doesn't move the others" (
+  setup: Setup,
+) {
+  longest = Game(Setup { seed: setup.seed, sheep: setup.sheep, gates: 3, turns: 1, whistles: 0 })
+  expect Game(setup).course.gates == longest.course.gates[..setup.gates]
+}
+
 // Clubs save seeds, so the rest of this file pins the games that they give. If one of these tests
 // fails, saved seeds have changed. Mend the code, and don't record the game again.
 
@@ -99,4 +106,17 @@ test fingerprint {
   3, 6                      => 3121939069
   999_999_999, 20           => 1996590474
   0xffff_ffff_ffff_ffff, 81 => 2127532232
+}
+
+fn gate_middles(seed: u64, sheep: FlockSize) -> Text {
+  game = Game(Setup { seed, sheep, gates: 3, turns: 1, whistles: 0 })
+  game.course.gates.map(gate => "{gate.middle.x},{gate.middle.y}").join(" ")
+}
+
+test gate_middles {
+  0, 1                      => "6,8 15,13 30,8"
+  1, 2                      => "15,7 4,13 18,13"
+  20, 6                     => "28,10 15,9 12,13"
+  999_999_999, 20           => "26,5 10,4 18,13"
+  0xffff_ffff_ffff_ffff, 81 => "19,4 29,5 23,6"
 }
