@@ -1,4 +1,5 @@
 import ./paddock { FlockSize }
+import ./scenes { course_of, scene }
 
 fn gate_at(x: grid.Column, y: grid.Row) -> Gate { Gate { middle: Square { x, y } } }
 
@@ -50,4 +51,71 @@ test "there's room for three gates, wherever the pen and the largest flock start
   (left, right) = (columns.min() else panic("no room"), columns.max() else panic("no room"))
   corners = [gate_at(left, 4), gate_at(right, 4), gate_at(left, 13), gate_at(right, 13)]
   expect right - left >= 7 and corners.all(corner => corner.is_clear(field, []))
+}
+
+test "four sheep pass a gate if the dog is within 3 steps of one of them" {
+  (picture, is_passed) = each(
+    (["oo1....", "oo1.D.o", "111...o"], true),
+    (["oo1....", "o11D..o", "111..oo"], false),
+    (["oo1....", "oo1..Do", "111...o"], false),
+    (["oo1....", "oo1oD..", "111...o"], true),
+    (["oo1....", "oo1.oD.", "111...o"], false),
+    (["oo1....", "o11oD..", "111o..o"], false),
+  )
+  var gates = course_of(1)
+  expect gates.judge(scene(picture)) == Ruling { passed: if is_passed { 1 } else { none } }
+  expect gates.gates_left() == if is_passed { 0 } else { 1 }
+}
+
+test "a small flock only needs more than half of its sheep on a gate" {
+  flock = each(1..=81)
+  needed = match flock {
+    1 => 1
+    2..=3 => 2
+    4..=5 => 3
+    else => 4
+  }
+
+  for standing in 0..=min(flock, 9) {
+    var field = scene(["111D"]), gates = course_of(1)
+    for i in 0..standing { field.add_sheep(Square { x: 10 + i % 3, y: 4 + i / 3 }) }
+    for i in 0..flock - standing { field.add_sheep(Square { x: i % 36, y: i / 36 }) }
+    expect (gates.judge(field).passed == 1) == (standing >= needed)
+  }
+}
+
+test "a sheep that has just been penned is still one of the whole flock" {
+  var gates = course_of(1)
+  expect gates.judge(scene(["ooo.", "111D", "111.", "o..o"], penned: 1)) == Ruling { missed: 1 }
+}
+
+test "standing on gate 2 counts for nothing until gate 1 is passed" {
+  on_first = scene(["ooo.222", "oooD222", "111.222"])
+  on_second = scene(["111.ooo", "111Dooo", "111.222"])
+  var gates = course_of(2)
+  expect gates.judge(on_second) == Ruling {}
+  expect gates.judge(on_first) == Ruling { passed: 1 }
+  expect gates.judge(on_first) == Ruling {}
+  expect gates.judge(on_second) == Ruling { passed: 2 }
+  expect gates.judge(on_second) == Ruling {} and gates.passed == 2
+}
+
+test "only one gate is passed in a turn" {
+  on_both = scene(["1oo.oo2", "1ooDoo2", "111.222"])
+  var gates = course_of(2)
+  expect gates.judge(on_both) == Ruling { passed: 1 }
+  expect gates.judge(on_both) == Ruling { passed: 2 }
+}
+
+test "the first sheep penned misses every gate that's left, for good" {
+  var gates = course_of(3)
+  expect gates.judge(scene(["111Dooooo"], penned: 1)) == Ruling { missed: 3 }
+  expect gates.judge(scene(["ooo.", "oo1D"], penned: 1)) == Ruling {}
+  expect gates.judge(scene(["ooo.", "o11D"], penned: 2)) == Ruling {} and gates.passed == 0
+}
+
+test "a gate still counts in the turn when the first sheep is penned" {
+  count = each(1, 2, 3)
+  var gates = course_of(count)
+  expect gates.judge(scene(["ooo.", "oo1D"], penned: 1)) == Ruling { passed: 1, missed: count - 1 }
 }

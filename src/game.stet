@@ -1,6 +1,6 @@
 // A whole game as a value: its turns and its score.
 import random
-import ./course { Course, GateCount }
+import ./course { Course, GateCount, Ruling }
 import ./grid { Move }
 import ./paddock { FlockSize, Paddock, lay_out }
 import ./whistles { Air, Whistle }
@@ -28,6 +28,8 @@ pub type Game {
   claim @turns_played <= @setup.turns
   claim @paddock.sheep.size + @paddock.penned == @setup.sheep
   claim every square in @paddock.sheep { not @paddock.is_pen(square) }
+  // No gate is missed until a sheep is penned, and after that none is left.
+  claim @course.missed == if @paddock.penned > 0 { @setup.gates - @course.passed } else { 0 }
   // The dog can't run fast enough for a whistle to catch up with an earlier one and be held back.
   claim every earlier in @air.blown { earlier.due <= @turns_played + 1 + delay_in(@paddock) }
 
@@ -40,7 +42,7 @@ pub spec fn delay_in(field: Paddock) -> Int {
 // What came of the shepherd's turn. A whistle is refused if there are none left.
 pub type Whistling = quiet | blown(Whistle, due: Int) | refused(Whistle)
 
-pub data Outcome { whistling: Whistling, is_dog_blocked: Bool }
+pub data Outcome { whistling: Whistling, is_dog_blocked: Bool, ruling: Ruling }
 
 // This and `play` can't reach the clock or any other port, so a seed and moves fix the whole game.
 pub fn Game.new(setup: Setup) -> Game uses nothing {
@@ -60,7 +62,7 @@ pub fn Game.turn(self) -> Int { @turns_played + 1 }
 
 pub fn Game.is_over(self) -> Bool { @paddock.sheep.is_empty() or @turns_played >= @setup.turns }
 
-// The shepherd whistles, then the dog moves, and then the sheep do.
+// The shepherd whistles, then the dog moves, then the sheep do, and then the gates are judged.
 pub fn Game.play(edit self, whistle: Whistle?, move: Move) -> Outcome uses nothing {
   require not @is_over()
 
@@ -91,6 +93,20 @@ pub fn Game.play(edit self, whistle: Whistle?, move: Move) -> Outcome uses nothi
     start.steps_to(@paddock.shepherd) == 2 and start.steps_to(@paddock.dog) <= 2
   })
 
+  // The gates are judged by where the animals end the turn, and the ruling says what changed.
+  claim @course.gates == old @course.gates
+  claim if (old @course).is_next_gate_passed(@paddock) {
+    @course.passed == old @course.passed + 1 and result.ruling.passed == @course.passed
+  } else {
+    @course.passed == old @course.passed and result.ruling.passed is none
+  }
+
+  claim result.ruling.missed == @course.missed - old @course.missed
+
+  // Whatever the rule for passing, no gate is lost again, and none scores once a sheep is in.
+  claim old @course.passed <= @course.passed <= old @course.passed + 1
+  claim if old @paddock.penned > 0 { @course == old @course }
+
   // The dog hears next just the whistles that have come due, in the order blown.
   claim @air.heard_count == old @air.heard_count + @heard.size
   claim every i in 0..@heard.size { @heard[i] == @air.blown[old @air.heard_count + i].whistle }
@@ -111,8 +127,9 @@ pub fn Game.play(edit self, whistle: Whistle?, move: Move) -> Outcome uses nothi
 
   is_dog_blocked = not @paddock.move_dog(move)
   @paddock.move_sheep(edit @rng)
+  ruling = @course.judge(@paddock)
   @heard = @air.deliver(@turns_played + 1)
-  Outcome { whistling, is_dog_blocked }
+  Outcome { whistling, is_dog_blocked, ruling }
 }
 
 // Spare turns and whistles only count once every sheep is in, so giving up earns nothing.
