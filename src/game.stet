@@ -132,23 +132,36 @@ pub fn Game.play(edit self, whistle: Whistle?, move: Move) -> Outcome uses nothi
   Outcome { whistling, is_dog_blocked, ruling }
 }
 
-// Spare turns and whistles only count once every sheep is in, so giving up earns nothing.
+// Spare turns and whistles only count once every gate is passed and every sheep is in, so giving up
+// earns nothing.
 pub fn Game.score(self) -> Int {
   claim result
-    == if @paddock.penned < @setup.sheep {
-      100 * @paddock.penned
-    } else {
-      100 * @setup.sheep + (@setup.turns - @turns_played) + 5 * (@setup.whistles - @air.blown.size)
-    }
+    == 100 * @setup.sheep * @course.passed
+      + if @paddock.penned < @setup.sheep or @course.passed < @setup.gates {
+        100 * @paddock.penned
+      } else {
+        100 * @setup.sheep
+          + (@setup.turns - @turns_played)
+          + 5 * (@setup.whistles - @air.blown.size)
+      }
 
-  points = @paddock.penned * points_per_sheep
-  if not @paddock.sheep.is_empty() { return points }
+  points = (@course.passed * @setup.sheep + @paddock.penned) * points_per_sheep
+  if not @paddock.sheep.is_empty() or @course.missed > 0 { return points }
   points + (@setup.turns - @turns_played) + @air.whistles_left() * points_per_spare_whistle
 }
 
 // No saving of turns or whistles makes up for a sheep, so a pair never gains by leaving one out.
 pub proof fn more_sheep_always_win(winner: Game, loser: Game) {
-  require winner.setup == loser.setup, winner.paddock.penned > loser.paddock.penned
+  require winner.setup == loser.setup, winner.course.passed == loser.course.passed
+  require winner.paddock.penned > loser.paddock.penned
 
   claim winner.score() > loser.score()
+}
+
+// Nor does it make up for a gate, so a pair never gains by cutting the course short.
+pub proof fn skipping_a_gate_never_pays(thorough: Game, hasty: Game) {
+  require thorough.setup == hasty.setup, thorough.course.passed > hasty.course.passed
+
+  claim thorough.score() >= hasty.score()
+  claim if thorough.paddock.penned > 0 { thorough.score() > hasty.score() }
 }

@@ -1,4 +1,5 @@
 import crc
+import ./scenes { course_of, scene }
 
 fn game_with(seed: u64) -> Game { Game(Setup { seed, sheep: 1, turns: 200, whistles: 3 }) }
 
@@ -42,6 +43,27 @@ test "penning the last sheep ends the game, with a bonus for spare turns and whi
   while not game.is_over() { _ = game.play(none, herding_move(game)) }
   expect game.turns_played < 200
   expect game.score() == 100 + (200 - game.turns_played) + 10
+}
+
+// The score of a game with 6 sheep, 2 gates and 300 turns, in which 9 of 12 whistles were blown.
+fn score_with_gates(passed: Size, penned: Size, turns_played: Size) -> Int {
+  var gates = course_of(2), air = Air(12)
+  for _ in 0..passed { _ = gates.judge(scene(["1oo.oo2", "1ooDoo2"])) }
+  field = scene(["D.......oooooo".first_bytes(14 - penned)], penned)
+  _ = gates.judge(field)
+  for _ in 0..9 { _ = air.blow(:low, 1, 0) }
+  _ = air.deliver(turns_played)
+  setup = Setup { seed: 1, sheep: 6, gates: 2, turns: 300, whistles: 12 }
+  Game { setup, paddock: field, course: gates, air, turns_played, rng: random.new(1) }.score()
+}
+
+test score_with_gates {
+  2, 6, 240 => 1875
+  2, 5, 300 => 1700
+  2, 0, 300 => 1200
+  1, 6, 120 => 1200
+  0, 6, 120 => 600
+  1, 0, 120 => 600
 }
 
 test "a whistle's delay depends on where the dog was when it was blown" {
