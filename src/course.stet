@@ -38,6 +38,15 @@ pub fn Course.new(take gates: List<Gate>) -> Course { Course { gates } }
 
 pub fn Course.gates_left(self) -> Size { @gates.size - @passed - @missed }
 
+// The number of the gate that covers this square, unless it has been passed or missed.
+pub fn Course.gate_on(self, square: Square) -> Int? {
+  for i in @passed..@passed + @gates_left() {
+    if @gates[i].covers(square) { return i + 1 }
+  }
+
+  none
+}
+
 // Rules on the gates, once a turn's sheep have moved.
 pub fn Course.judge(edit self, field: Paddock) -> Ruling {
   claim @gates == old @gates

@@ -1,4 +1,5 @@
 // Draws the paddock as text, with a character for each square and a newline after each row.
+import ./course { Course }
 import ./grid
 import ./paddock { Paddock }
 
@@ -6,6 +7,7 @@ import ./paddock { Paddock }
 const sight = 3
 const sight_width = 2 * sight + 1
 
+// There's no tile for a gate, so the dog's view has no way to show one.
 pub table Tile | symbol: Char {
   fence        | '#'
   grass        | '.'
@@ -25,11 +27,23 @@ fn tile_at(paddock: Paddock, x: Int, y: Int) -> Tile {
   if paddock.is_pen(square) { :pen } else { :grass }
 }
 
-// The whole paddock, with its fence.
-pub fn whole(paddock: Paddock) -> Text {
+// The whole paddock, with its fence and the gates that are left.
+pub fn whole(paddock: Paddock, course: Course) -> Text {
   columns = grid.width + 2
   count = columns * (grid.height + 2)
-  draw(List.filled_by(count, i => tile_at(paddock, i % columns - 1, i / columns - 1)), columns)
+  symbols = List.filled_by(count, i => symbol_at(paddock, course, i % columns - 1, i / columns - 1))
+  draw(symbols, columns)
+}
+
+fn symbol_at(paddock: Paddock, course: Course, x: Int, y: Int) -> Char {
+  tile = tile_at(paddock, x, y)
+  if tile is :grass
+      and grid.square_at(x, y) is some(square)
+      and course.gate_on(square) is some(number) {
+    return Char(u8('0' + number))
+  }
+
+  tile.symbol
 }
 
 // What's on the squares that the dog can see, row by row. It says nothing of where they are.
@@ -62,12 +76,12 @@ pub spec fn contents(paddock: Paddock, x: Int, y: Int) -> Tile {
   }
 }
 
-pub fn draw_nearby(tiles: [Tile]) -> Text { draw(tiles, sight_width) }
+pub fn draw_nearby(tiles: [Tile]) -> Text { draw(tiles.map(tile => tile.symbol), sight_width) }
 
-fn draw(tiles: [Tile], columns: Size) -> Text {
+fn draw(symbols: [Char], columns: Size) -> Text {
   var text = ""
-  for row in tiles.chunks(columns) {
-    for tile in row { text.push_char(tile.symbol) }
+  for row in symbols.chunks(columns) {
+    for symbol in row { text.push_char(symbol) }
     text.add("\n")
   }
 

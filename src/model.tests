@@ -161,7 +161,7 @@ pub fn transcript(setup: Setup, plans: [Plan], is_fast: Bool) -> Transcript {
   var shepherd = Timeline {}, dog = Timeline {}
   for index, plan in plans {
     turn = index + 1
-    map = maps.whole(field.paddock)
+    map = maps.whole(field.paddock, field.course)
     ((x, y), (pen_x, pen_y)) = (place_of('D', map), place_of('H', map))
     delay = 1 + max((x - pen_x).abs(), (y - pen_y).abs()) / 8
     left = setup.whistles - blown.size

@@ -58,7 +58,9 @@ pub fn run(setup: Setup, edit players: Players, timing: Timing, shows_maps: Bool
 }
 
 fn print_frame(line: Str, game: Game, shows_maps: Bool) {
-  io.write_stdout(if shows_maps { "{line}{maps.whole(game.paddock)}\n" } else { "{line}" })
+  io.write_stdout(
+    if shows_maps { "{line}{maps.whole(game.paddock, game.course)}\n" } else { "{line}" }
+  )
 }
 
 // Ends both programs before showing the last turn's messages, so that none is left unread.

@@ -7,10 +7,11 @@ pub fn for_shepherd(game: Game) -> Text {
   // The delay is the one that `Game.play` claims for a whistle that's blown in this turn.
   claim result
     == "turn {game.turns_played + 1}\nwhistles {game.setup.whistles - game.air.blown.size}\n"
-      + "delay {delay_in(game.paddock)}\n{maps.whole(game.paddock)}end\n"
+      + "delay {delay_in(game.paddock)}\n{maps.whole(game.paddock, game.course)}end\n"
 
   delay = whistles.delay(game.paddock.shepherd.steps_to(game.paddock.dog))
-  "turn {game.turn()}\nwhistles {game.air.whistles_left()}\ndelay {delay}\n{maps.whole(game.paddock)}end\n"
+  map = maps.whole(game.paddock, game.course)
+  "turn {game.turn()}\nwhistles {game.air.whistles_left()}\ndelay {delay}\n{map}end\n"
 }
 
 // All that the dog may know. Its message is written from this alone.
@@ -28,7 +29,7 @@ pub fn DogView.message(self) -> Text {
 }
 
 // Nothing else about a game can change the dog's view: not the seed, the score, the dog's position,
-// distant sheep, or whistles that are still on their way.
+// the gates, distant sheep, or whistles that are still on their way.
 pub proof fn dog_learns_nothing_more(a: Game, b: Game) {
   require a.turns_played == b.turns_played, a.heard == b.heard
   require maps.look_alike_to_dog(a.paddock, b.paddock)

@@ -8,7 +8,8 @@ fn after_one_whistle() -> Game {
 
 test "the shepherd is told its whistles, their delay and the whole map" {
   played = after_one_whistle()
-  expect for_shepherd(played) == "turn 2\nwhistles 2\ndelay 1\n{maps.whole(played.paddock)}end\n"
+  expect for_shepherd(played)
+    == "turn 2\nwhistles 2\ndelay 1\n{maps.whole(played.paddock, played.course)}end\n"
 }
 
 test "a whistle is heard after just the delay that the shepherd was told" {
