@@ -1,11 +1,15 @@
 import children { Children }
 import cli
 import io
+import ./course { GateCount }
 import ./game { Setup, Turns }
 import ./launch
 import ./paddock { FlockSize }
 import ./players { Players, Timing }
 import ./referee
+
+const usual_turns = 200
+const turns_per_gate = 50
 
 // There's no other way to write to either program.
 claim never uses Children.send except [Players.ask]
@@ -20,7 +24,8 @@ type Sheepdog =
 data Options {
   seed: u64?,            // which game to play (a random one if left out)
   sheep: FlockSize = 6,  // how many sheep there are
-  turns: Turns = 200,    // how many turns there are
+  gates: GateCount = 0,  // how many gates to pass before the pen, up to 3
+  turns: Turns?,         // how many turns there are: if left out, 200 and 50 more for each gate
   whistles: Size = 12,   // how many whistles the shepherd has
   time: Wait = 200ms,    // how long a program has for each reply
   grace: Grace = 2s,     // extra time to start, and to recover from a slow reply
@@ -38,7 +43,15 @@ Options is cli.Cli
 fn play(shepherd: Path, dog: Path, options: Options) -> u8 {
   // A random seed is kept short enough to type again.
   seed = options.seed else u64(Random.below(1_000_000_000))
-  setup = Setup { seed, sheep: options.sheep, turns: options.turns, whistles: options.whistles }
+  turns = options.turns else (usual_turns + turns_per_gate * options.gates)
+  setup = Setup {
+    seed,
+    sheep: options.sheep,
+    gates: options.gates,
+    turns,
+    whistles: options.whistles,
+  }
+
   timing = Timing { reply: options.time, grace: options.grace, is_steady: not options.fast }
   is_sandboxed = not options.no_sandbox
   var pair = Players(

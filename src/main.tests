@@ -1,4 +1,5 @@
 // These tests run the real main against scripted programs, in simulated time.
+import crc
 import exec { Script, ScriptStep }
 import sim
 import tasks
@@ -555,10 +556,101 @@ test "however a game ends, what a program last wrote to standard error is shown,
 }
 
 test "an option that's out of range is refused before anything runs" {
-  option = each("--sheep 0", "--sheep 82", "--turns 0", "--whistles -1", "--time 0s", "--seed -1")
+  option = each(
+    "--sheep 0",
+    "--sheep 82",
+    "--gates 4",
+    "--gates -1",
+    "--turns 0",
+    "--whistles -1",
+    "--time 0s",
+    "--seed -1",
+  )
   with_game(saying(""), saying(""), option, result => {
     expect result.exit_code == 2 and Exec.calls.is_empty()
   })
+}
+
+// What a whole run printed, and all that each program was sent.
+data Played { result: CommandResult, to_shepherd: Text, to_dog: Text }
+
+fn play_with(shepherd: Script, dog: Script, options: Str) -> Played {
+  var played: Played? = none
+  scenarios.run(main, autostart: false, () => {
+    install("shepherd", shepherd)
+    install("dog", dog)
+    result = run_command("play shepherd dog --fast {options}")
+    last = Exec.calls.size - 1
+    played = Played { result, to_shepherd: Exec.stdin_of(last - 1), to_dog: Exec.stdin_of(last) }
+  })
+
+  played else panic("the scenario has run")
+}
+
+test "the replay of a game with a gate" {
+  played = play_with(saying("quiet"), saying("stay"), "--seed 20 --gates 1 --turns 1 --no-maps")
+  expect played.result.exit_code == 0 and played.result.stdout == """
+    Seed 20: 6 sheep, 1 gate, 1 turn, 12 whistles.
+    turn 1 | shepherd kept quiet | dog stayed | 0 penned
+    Passed 0 of 1 gate.
+    Penned 0 of 6 sheep in 1 turn, with 0 whistles.
+    Score: 0
+
+    """
+}
+
+test "each gate adds 50 turns, unless the turns are given" {
+  (options, opening) = each(
+    ("", "200 turns"),
+    ("--gates 0", "200 turns"),
+    ("--gates 1", "1 gate, 250 turns"),
+    ("--gates 2", "2 gates, 300 turns"),
+    ("--gates 3", "3 gates, 350 turns"),
+    ("--gates 2 --turns 200", "2 gates, 200 turns"),
+  )
+  printed = play_with(Script {}, Script {}, "--seed 20 {options}").result.stdout
+  expect printed.lines()[0] == "Seed 20: 6 sheep, {opening}, 12 whistles."
+}
+
+// A program that repeats one column of a game in golden/.
+fn repeating(recorded: [u8], index: Int) -> Script {
+  saying(recorded.utf8_lossy().lines().map(line => copy line.words().list()[index]).join(" "))
+}
+
+fn map_rows(text: Str) -> Text {
+  text.lines().filter(line => line.starts_with("#")).join("\n")
+}
+
+const seed_20: [u8] = embed "golden/seed-20.txt"
+
+test "gates change nothing for the dog or the sheep" {
+  (shepherd, dog) = (repeating(seed_20, 1), repeating(seed_20, 2))
+  plain = play_with(shepherd, dog, "--seed 20 --gates 0")
+  gated = play_with(shepherd, dog, "--seed 20 --gates 3")
+
+  // This checksum is of the replay as it was before there were gates.
+  expect crc.crc32(0, plain.result.stdout) == 2228386809
+  expect plain.result.stdout.ends_with("Score: 731\n")
+
+  expect gated.to_dog == plain.to_dog and plain.to_dog.count("end\n") == 109
+  expect gated.to_shepherd.lines().size == plain.to_shepherd.lines().size
+  maps = map_rows(gated.result.stdout)
+  expect maps.contains("111") and maps.starts_with(map_rows(gated.to_shepherd))
+  expect maps.replace("1", ".").replace("2", ".").replace("3", ".") == map_rows(plain.result.stdout)
+  expect gated.result.stdout.contains("Penned 6 of 6 sheep in 109 turns, with 4 whistles.")
+}
+
+test "the first map shows every gate whole, even with the largest flock" (seed: u64) {
+  three =
+    map_rows(play_with(Script {}, Script {}, "--seed {seed} --sheep 81 --gates 3").result.stdout)
+  two = map_rows(
+    play_with(Script {}, Script {}, "--seed {seed} --sheep 81 --gates 2").result.stdout
+  )
+  for digit in ["1", "2", "3"] {
+    expect three.count(digit) == 9 and three.count(digit.repeat(3)) == 3
+  }
+
+  expect two == three.replace("3", ".")
 }
 
 type Wording = right | wrong_word | no_number | next_number | no_newline | nonsense | nothing

@@ -47,6 +47,14 @@ pub fn play_turn(edit game: Game, shepherd: Answer<Whistle?>, dog: Answer<Move>)
 
   claim result.penned == game.paddock.penned
 
+  // It also records just the gates that were passed and missed in this turn.
+  claim result.outcome.ruling.missed == game.course.missed - old game.course.missed
+  claim if game.course.passed == old game.course.passed {
+    result.outcome.ruling.passed is none
+  } else {
+    result.outcome.ruling.passed == game.course.passed
+  }
+
   // The entry has what the dog heard before it moved, and not what it will hear next.
   claim result.turn == game.turns_played and result.heard == old game.heard
 
@@ -59,10 +67,13 @@ pub fn play_turn(edit game: Game, shepherd: Answer<Whistle?>, dog: Answer<Move>)
 }
 
 pub fn opening(setup: Setup) -> Text {
+  gates = if setup.gates == 0 { "" } else { "{count_gates(setup.gates)}, " }
   turns = setup.turns.with_noun("turn", "turns")
   allowance = setup.whistles.with_noun("whistle", "whistles")
-  "Seed {setup.seed}: {setup.sheep} sheep, {turns}, {allowance}.\n"
+  "Seed {setup.seed}: {setup.sheep} sheep, {gates}{turns}, {allowance}.\n"
 }
+
+fn count_gates(count: Size) -> Text { count.with_noun("gate", "gates") }
 
 pub fn Entry.line(self) -> Text {
   heard = if @heard.is_empty() {
@@ -71,7 +82,14 @@ pub fn Entry.line(self) -> Text {
     "heard {@heard.map(each => each.name).join(" ")} and "
   }
 
-  "turn {@turn} | shepherd {@whistled()} | dog {heard}{@done()} | {@penned} penned\n"
+  "turn {@turn} | shepherd {@whistled()} | dog {heard}{@done()} | {@penned} penned{@ruled()}\n"
+}
+
+fn Entry.ruled(self) -> Text {
+  var text = ""
+  if @outcome.ruling.passed is some(number) { text.add(" | passed gate {number}") }
+  if @outcome.ruling.missed > 0 { text.add(" | missed {count_gates(@outcome.ruling.missed)}") }
+  text
 }
 
 fn Entry.whistled(self) -> Text {
@@ -110,5 +128,11 @@ fn quoted(text: Str) -> Text { "\"{printf.replace_control_chars(text)}\"" }
 pub fn closing(game: Game) -> Text {
   turns = game.turns_played.with_noun("turn", "turns")
   blown = game.air.blown.size.with_noun("whistle", "whistles")
-  "Penned {game.paddock.penned} of {game.setup.sheep} sheep in {turns}, with {blown}.\nScore: {game.score()}\n"
+  var text = ""
+  if game.setup.gates > 0 {
+    text.add("Passed {game.course.passed} of {count_gates(game.setup.gates)}.\n")
+  }
+
+  text.add("Penned {game.paddock.penned} of {game.setup.sheep} sheep in {turns}, with {blown}.\n")
+  text + "Score: {game.score()}\n"
 }

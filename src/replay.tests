@@ -1,3 +1,5 @@
+import ./scenes { course_of, scene }
+
 test "the replay says what was whistled, heard and done" {
   var played = Game(Setup { seed: 1, sheep: 2, turns: 9, whistles: 1 })
   var text = opening(played.setup)
@@ -29,4 +31,29 @@ test "a whistle that's still on its way when the game ends has been spent" {
   for _ in 0..8 { _ = play_turn(edit played, :given(none), :given(:w)) }
   _ = play_turn(edit played, :given(:low), :given(:stay))
   expect played.heard.is_empty() and closing(played).contains("with 1 whistle.")
+}
+
+test "a turn's line ends with the gate that was passed, and then those that were missed" {
+  (gates, picture, penned, ending) = each(
+    (1, ["oo1o", "oo1D", "111o"], 0, "0 penned | passed gate 1"),
+    (1, ["oo1o", "o11D", "111o"], 1, "1 penned | missed 1 gate"),
+    (3, ["111oo", "111Do", "111oo"], 1, "1 penned | missed 3 gates"),
+    (2, ["oo1.", "oo1D", "111o"], 1, "1 penned | passed gate 1 | missed 1 gate"),
+    (1, ["oo1.", "oo1D", "111o"], 1, "1 penned | passed gate 1"),
+  )
+  var course = course_of(gates)
+  field = scene(picture, penned)
+  for expected in [ending, "{penned} penned"] {
+    outcome = Outcome { whistling: :quiet, is_dog_blocked: false, ruling: course.judge(field) }
+    entry = Entry {
+      turn: 9,
+      heard: [],
+      shepherd: :given(none),
+      dog: :given(:stay),
+      outcome,
+      penned,
+    }
+
+    expect entry.line() == "turn 9 | shepherd kept quiet | dog stayed | {expected}\n"
+  }
 }
