@@ -2,6 +2,7 @@
 """A shepherd to copy and improve. Its code with dog.py: each whistle is a compass direction.
 
 If the dog can see sheep, that's the way to drive them. If it can't, that's the way to run.
+It steers the flock onto each gate in turn, and then into the pen.
 """
 import sys
 
@@ -16,12 +17,18 @@ def steps(a, b):
     return max(abs(a[0] - b[0]), abs(a[1] - b[1]))
 
 
+def middle(squares):
+    return (sum(x for x, _ in squares) / len(squares), sum(y for _, y in squares) / len(squares))
+
+
 def choose(rows, last_whistle):
     [dog], [pen], sheep = find(rows, "D"), find(rows, "H"), find(rows, "o")
     near = [s for s in sheep if steps(s, dog) <= 3]
     if near:
-        start = (sum(x for x, _ in near) / len(near), sum(y for _, y in near) / len(near))
-        goal = pen
+        # A gate leaves the map once it's passed or missed, so the lowest number is the next one.
+        gate = find(rows, "1") or find(rows, "2") or find(rows, "3")
+        start = middle(near)
+        goal = middle(gate) if gate else pen
     else:
         start = dog
         goal = min(sheep, key=lambda s: steps(s, dog))

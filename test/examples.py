@@ -19,14 +19,27 @@ def find(rows, symbol):
     return [(x, y) for y, row in enumerate(rows) for x, c in enumerate(row) if c == symbol]
 
 
-def check_replay(replay, flock=6):
+def passes(gate, rows, flock):
+    [(dog_x, dog_y)] = find(rows, "D")
+    standing = [square for square in find(rows, "o") if square in gate]
+    is_dog_near = any(abs(x - dog_x) <= 3 and abs(y - dog_y) <= 3 for x, y in standing)
+    return is_dog_near and (len(standing) >= 4 or len(standing) > flock / 2)
+
+
+def score(replay):
+    return int(replay.split()[-1])
+
+
+def check_replay(replay, flock=6, gates=0):
     """Works out from the maps what each line should say. Returns whether every sheep was penned."""
     opening, *frames, closing = replay.split("\n\n")
     before = opening.splitlines()[1:]
     blown = []
+    left = {number: find(before, str(number)) for number in range(1, gates + 1)}
+    passed = 0
     for turn, frame in enumerate(frames, 1):
         line, *after = frame.splitlines()
-        number, shepherd, dog, penned = line.split(" | ")
+        number, shepherd, dog, penned, *rulings = line.split(" | ")
         [(x, y)], [(pen_x, pen_y)] = find(before, "D"), find(before, "H")
         loose = len(find(after, "o"))
         assert (number, penned) == (f"turn {turn}", f"{flock - loose} penned"), line
@@ -43,17 +56,47 @@ def check_replay(replay, flock=6):
         way = done[4:] if done.startswith("ran ") else ""
         moved_to = (x + ("e" in way) - ("w" in way), y + ("s" in way) - ("n" in way))
         assert find(after, "D") == [moved_to], line
+
+        expected = []
+        if left and passes(left[passed + 1], after, flock):
+            passed += 1
+            del left[passed]
+            expected.append(f"passed gate {passed}")
+        if left and loose < flock:
+            expected.append("missed 1 gate" if len(left) == 1 else f"missed {len(left)} gates")
+            left = {}
+        assert rulings == expected, line
+
+        for gate in 1, 2, 3:
+            showing = [(x, y) for x, y in left.get(gate, []) if after[y][x] not in "oD"]
+            assert find(after, str(gate)) == showing, line
         before = after
 
-    assert len(blown) <= 12 and (len(frames) == 200 or not loose)
-    bonus = 0 if loose else 200 - len(frames) + 5 * (12 - len(blown))
-    assert closing.endswith(f"\nScore: {100 * (flock - loose) + bonus}\n"), closing
+    turns = 200 + 50 * gates
+    assert len(blown) <= 12 and (len(frames) == turns or not loose)
+    bonus = 0 if loose or passed < gates else turns - len(frames) + 5 * (12 - len(blown))
+    assert closing.startswith(f"Passed {passed} of {gates} gate" if gates else "Penned"), closing
+    points = 100 * flock * passed + 100 * (flock - loose)
+    assert closing.endswith(f"\nScore: {points + bonus}\n"), closing
     return not loose
 
 
 wins = sum(check_replay(play("--seed", str(seed))) for seed in range(1, 21))
 assert wins == 18, f"the rules or the examples have changed: they win {wins} games of 20"
 check_replay(play("--seed", str(2**64 - 1), "--sheep", "81"), flock=81)
+assert sum(score(play("--seed", str(seed), "--no-maps")) for seed in range(1, 101)) == 63174
+
+# With two gates, the pair has to average at least 1,200.
+replays = [play("--seed", str(seed), "--gates", "2") for seed in range(1, 101)]
+for replay in replays:
+    check_replay(replay, gates=2)
+average = sum(map(score, replays)) / 100
+assert average >= 1200, average
+
+for flock in 1, 2, 5, 8, 81:
+    for gates in 1, 3:
+        replay = play("--seed", str(2**64 - flock), "--sheep", str(flock), "--gates", str(gates))
+        check_replay(replay, flock, gates)
 
 # A game with a random seed can be played again from the seed that it prints.
 first = play()
