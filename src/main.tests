@@ -4,6 +4,7 @@ import exec { Script, ScriptStep }
 import sim
 import tasks
 import server/scenarios { CommandResult, run_command, start_command, write_file }
+import ./course { GateCount }
 import ./grid { Move }
 import ./model { Plan }
 import ./players { Role }
@@ -640,6 +641,32 @@ test "gates change nothing for the dog or the sheep" {
   expect gated.result.stdout.contains("Penned 6 of 6 sheep in 109 turns, with 4 whistles.")
 }
 
+// The replies in README.md's game with two gates. Clubs save seeds, so don't record it again.
+const seed_20_gates: [u8] = embed "golden/seed-20-gates.txt"
+
+test "a saved seed with gates gives the replay that it always has" {
+  (shepherd, dog) = (repeating(seed_20_gates, 1), repeating(seed_20_gates, 2))
+  printed = play_with(shepherd, dog, "--seed 20 --gates 2").result.stdout
+  expect crc.crc32(0, printed) == 4013294841
+  expect printed.lines().last_items(3).join("\n") == """
+    Passed 2 of 2 gates.
+    Penned 5 of 6 sheep in 300 turns, with 12 whistles.
+    Score: 1700
+    """
+}
+
+test "when a program ends, the gates that were passed stand" {
+  // Gate 1 is passed on turn 57, and the dog exits after its next reply.
+  dog = Script { steps: copy repeating(seed_20_gates, 2).steps[..2 * 58] }
+  result = play_with(repeating(seed_20_gates, 1), dog, "--seed 20 --gates 2").result
+  expect result.exit_code == 1 and result.stdout.lines().last_items(4).join("\n") == """
+    The game stopped on turn 59, because the dog exited with code 0.
+    Passed 1 of 2 gates.
+    Penned 0 of 6 sheep in 58 turns, with 6 whistles.
+    Score: 600
+    """
+}
+
 test "the first map shows every gate whole, even with the largest flock" (seed: u64) {
   three =
     map_rows(play_with(Script {}, Script {}, "--seed {seed} --sheep 81 --gates 3").result.stdout)
@@ -720,10 +747,21 @@ table Outing | turns: Int {
   farthest   | 23
 }
 
-fn check_against_model(outing: Outing, later: [Plan], allowance: Allowance, is_fast: Bool) {
-  sim.set_max_delay(0ms)
+fn check_outing(
+  outing: Outing,
+  later: [Plan],
+  gates: GateCount,
+  allowance: Allowance,
+  is_fast: Bool,
+) {
   run_west = Plan { shepherd: :prompt, whistle: none, dog: :prompt, move: :w }
   plans = List.filled(outing.turns, run_west) + later
+  setup = Setup { seed: 1, sheep: 6, gates, turns: plans.size, whistles: allowance }
+  check_against_model(setup, plans, is_fast)
+}
+
+fn check_against_model(setup: Setup, plans: [Plan], is_fast: Bool) {
+  sim.set_max_delay(0ms)
   var shepherd = List<List<ScriptStep>>(), dog = List<List<ScriptStep>>()
   for i, plan in plans {
     shepherd.push(plan.shepherd_steps(i + 1))
@@ -731,19 +769,19 @@ fn check_against_model(outing: Outing, later: [Plan], allowance: Allowance, is_f
   }
 
   pace = if is_fast { "--fast" } else { "" }
-  options = "--whistles {allowance} --time {model.reply_time} --grace {model.grace} {pace}"
+  options = "--seed {setup.seed} --sheep {setup.sheep} --gates {setup.gates} --turns {setup.turns} "
+    + "--whistles {setup.whistles} --time {model.reply_time} --grace {model.grace} {pace}"
   scenarios.run(main, autostart: false, () => {
     began = Clock.monotonic()
-    result = run_game(program(shepherd), program(dog), options, plans.size)
+    install("shepherd", program(shepherd))
+    install("dog", program(dog))
+    result = run_command("play shepherd dog --no-maps {options}")
     shown = result.stdout.lines().filter(line => line.starts_with("turn ")).map(line => copy line)
     expect result.exit_code == 0 and shown.size == plans.size
 
-    expected = model.transcript(
-      Setup { seed: 1, sheep: 6, turns: plans.size, whistles: allowance },
-      plans,
-      is_fast,
-    )
+    expected = model.transcript(setup, plans, is_fast)
     expect shown == expected.lines
+    expect result.stdout.lines().last() == "Score: {expected.score}"
     expect Clock.monotonic() - began == expected.time
     expect Exec.stdin_of(0) == expected.to_shepherd
     expect Exec.stdin_of(1) == expected.to_dog
@@ -753,10 +791,11 @@ fn check_against_model(outing: Outing, later: [Plan], allowance: Allowance, is_f
 test "the replay, both programs' views and the game's length agree with a plain model" (
   outing: Outing,
   plans: Plans,
+  gates: GateCount,
   allowance: Allowance,
   is_fast: Bool,
 ) {
-  check_against_model(outing, plans, allowance, is_fast)
+  check_outing(outing, plans, gates, allowance, is_fast)
 }
 
 test "they also agree as the dog runs out to each delay and back, with a whistle on every turn" {
@@ -766,6 +805,17 @@ test "they also agree as the dog runs out to each delay and back, with a whistle
   })
 
   outing = each(Outing.all)
-  check_against_model(outing, plans, 12, false)
+  check_outing(outing, plans, 0, 12, false)
   expect Exec.stdin_of(0).contains("\ndelay {Int(outing) + 1}\n")
+}
+
+test "they also agree on whole games in which gates are passed and missed" {
+  plans = each(seed_20, seed_20_gates).utf8_lossy().lines().map(line => {
+    [_, whistle, word, ..] = line.words().list() else panic("a line has two replies")
+    move = Move.from_name(word) else panic("the dog's reply is a move")
+    Plan { shepherd: :prompt, whistle: Whistle.from_name(whistle), dog: :prompt, move }
+  })
+
+  setup = Setup { seed: 20, sheep: 6, gates: each(0..=3), turns: 300, whistles: 12 }
+  check_against_model(setup, plans, true)
 }

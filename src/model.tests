@@ -1,8 +1,9 @@
 // A plain model of the referee, written from README.md, for main.tests to compare whole games with.
-// It takes only the map and the sheep's steps from the real code, and those have their own tests.
+// It takes only the gates' places, the map without them and the sheep's steps from the real code,
+// and those have their own tests.
 import exec { ScriptStep }
 import ./game { Game, Setup }
-import ./grid { Move }
+import ./grid { Move, Square }
 import ./maps
 import ./whistles { Whistle }
 
@@ -148,16 +149,62 @@ fn around_dog(map: Str) -> Text {
   text
 }
 
-// The replay's line for each turn, all that each program is sent, and how long the game takes.
+// The number and middle of each gate that's left, and the points that the others have earned.
+type Gates { left: List<(Int, Square)>, points: Int = 0 }
+
+// Where a gate's squares are in a map's text.
+fn squares_of(middle: Square) -> List<Int> {
+  List.filled_by(9, i => 39 * (middle.y + i / 3) + middle.x + i % 3)
+}
+
+fn Gates.draw_on(self, map: Str) -> Text {
+  var bytes = copy map.bytes
+  for (number, middle) in @left {
+    for at in squares_of(middle) {
+      if bytes[at] == '.' { bytes[at] = "{number}"[0] }
+    }
+  }
+
+  bytes.utf8_lossy()
+}
+
+// Takes the map after a turn, and returns the end of that turn's line.
+fn Gates.end_turn(edit self, map: Str, flock: Int) -> Text {
+  var text = ""
+  if @left.first() is some((number, middle)) {
+    (x, y) = place_of('D', map)
+    standing = squares_of(middle).filter(at => map[at] == 'o')
+    is_dog_near = standing.any(at => (at % 39 - x).abs() <= 3 and (at / 39 - y).abs() <= 3)
+    if is_dog_near and (standing.size >= 4 or 2 * standing.size > flock) {
+      text.add(" | passed gate {number}")
+      @points += 100 * flock
+      _ = @left.remove(0)
+    }
+  }
+
+  if map.count("o") < flock and not @left.is_empty() {
+    text.add(if @left.size == 1 { " | missed 1 gate" } else { " | missed {@left.size} gates" })
+    @left.clear()
+  }
+
+  text
+}
+
+// The replay's line for each turn, the score, all that each program is sent, and how long the game
+// takes.
 pub data Transcript {
   lines: List<Text> = [],
+  score: Int = 0,
   to_shepherd: Text = "",
   to_dog: Text = "",
   time: Duration = 0s,
 }
 
 pub fn transcript(setup: Setup, plans: [Plan], is_fast: Bool) -> Transcript {
-  var expected = Transcript {}, field = Game(setup), blown = List<(Whistle, Int)>()
+  var expected = Transcript {}, blown = List<(Whistle, Int)>()
+  var field = Game(Setup { ..setup, gates: 0 })
+  placed = Game(setup).course.gates
+  var gates = Gates { left: List.filled_by(setup.gates, i => (i + 1, placed[i].middle)) }
   var shepherd = Timeline {}, dog = Timeline {}
   for index, plan in plans {
     turn = index + 1
@@ -166,7 +213,9 @@ pub fn transcript(setup: Setup, plans: [Plan], is_fast: Bool) -> Transcript {
     delay = 1 + max((x - pen_x).abs(), (y - pen_y).abs()) / 8
     left = setup.whistles - blown.size
     heard = blown.filter(each => each.1 == turn).map(each => " {each.0.name}").join("")
-    expected.to_shepherd.add("turn {turn}\nwhistles {left}\ndelay {delay}\n{map}end\n")
+    expected.to_shepherd.add(
+      "turn {turn}\nwhistles {left}\ndelay {delay}\n{gates.draw_on(map)}end\n"
+    )
     expected.to_dog.add("turn {turn}\nheard{heard}\n{around_dog(map)}end\n")
 
     shepherd.begin_turn(expected.time, plan.shepherd_steps(turn))
@@ -199,7 +248,13 @@ pub fn transcript(setup: Setup, plans: [Plan], is_fast: Bool) -> Transcript {
     _ = field.play(none, move)
     hearing = if heard.is_empty() { "" } else { "heard{heard} and " }
     cells = "shepherd {shepherd_loss else whistled} | dog {hearing}{dog_loss else done}"
-    expected.lines.push("turn {turn} | {cells} | {field.paddock.penned} penned")
+    ruling = gates.end_turn(maps.whole(field.paddock, field.course), setup.sheep)
+    expected.lines.push("turn {turn} | {cells} | {field.paddock.penned} penned{ruling}")
+  }
+
+  expected.score = gates.points + 100 * field.paddock.penned
+  if expected.score == 100 * setup.sheep * (setup.gates + 1) {
+    expected.score += setup.turns - plans.size + 5 * (setup.whistles - blown.size)
   }
 
   expected
