@@ -132,6 +132,39 @@ pub fn Game.play(edit self, whistle: Whistle?, move: Move) -> Outcome uses nothi
   Outcome { whistling, is_dog_blocked, ruling }
 }
 
+// The two games differ in nothing but their gates, and how many turns they have.
+spec fn differ_only_in_gates(a: Game, b: Game) -> Bool {
+  a.paddock == b.paddock
+    and identical(a.rng, b.rng)
+    and a.air == b.air
+    and a.heard == b.heard
+    and a.turns_played == b.turns_played
+}
+
+// Games with different gates start alike, and the same replies keep them so. The animals then can't
+// give a gate away to the dog.
+pub proof fn gates_leave_the_start_alone(a: Setup, b: Setup) {
+  require a.seed == b.seed, a.sheep == b.sheep, a.whistles == b.whistles
+
+  claim if Game.new(a) returns first {
+    if Game.new(b) returns second { differ_only_in_gates(first, second) }
+  }
+}
+
+pub proof fn gates_leave_each_turn_alone(a: Game, b: Game, whistle: Whistle?, move: Move) {
+  require differ_only_in_gates(a, b), not a.is_over(), not b.is_over()
+
+  claim differ_only_in_gates(after_turn(a, whistle, move), after_turn(b, whistle, move))
+}
+
+// A claim can't call `play` itself, since that edits the game.
+fn after_turn(take game: Game, whistle: Whistle?, move: Move) -> Game {
+  require not game.is_over()
+
+  _ = game.play(whistle, move)
+  game
+}
+
 // Spare turns and whistles only count once every gate is passed and every sheep is in, so giving up
 // earns nothing.
 pub fn Game.score(self) -> Int {
