@@ -24,7 +24,8 @@ The replay has a line and a map for each turn. Here are a few of its lines:
 Copy the examples, and try to beat that. Leave out `--fast` to watch the game as it's played, add
 `--no-maps` for just the lines, or add `> replay.txt` to keep it. `play --help` lists the options.
 
-For a contest, leave out `--fast`, and give every pair the same seed that none of them has seen.
+For a contest, use `--gates 2`, leave out `--fast`, and give every pair the same long seed that none
+of them has seen. [Gates](#gates) are what make a pair need its code.
 
 The exit code is 0 for a finished game, 1 if a program ended during it, 2 if it couldn't start, and
 3 if the replay couldn't be written. A program counts as ending on turn 1 if `env` can't find its
@@ -37,6 +38,7 @@ interpreter, or if that's somewhere the sandbox can't read, such as your home fo
 | `.` `#` | Grass, 36 squares by 18, and the fence round it. North is up. |
 | `=` `H` | The pen, which is open on every side, and the shepherd, who stands in its middle |
 | `D` `o` | The dog, and a sheep |
+| `1` `2` `3` | A gate, if the game has any. The dog sees only grass there. |
 
 In each turn both programs think at once. Then:
 
@@ -52,6 +54,54 @@ In each turn both programs think at once. Then:
 
 Each penned sheep scores 100. Pen them all, and you also get 1 for each spare turn and 5 for each
 spare whistle.
+
+## Gates
+
+With `--gates 1`, `2` or `3`, you have to drive the flock through gates before you pen it, and only
+the shepherd can see where they are. Each gate adds 50 turns to the 200, unless `--turns` is given.
+You still have 12 whistles.
+
+    tmp/sheepdog play examples/shepherd.py examples/dog.py --seed 20 --fast --gates 2
+
+Here's part of that game's first map:
+
+    #........===.........................#
+    #........=H=.........................#
+    #........===.........................#
+    #.........D....................o.o...#
+    #..............222........o..........#
+    #..............222..........111......#
+    #..............222..........111......#
+    #...........................111..o...#
+
+And here are a few of its lines:
+
+    Seed 20: 6 sheep, 2 gates, 300 turns, 12 whistles.
+    turn 57 | shepherd whistled rise, due on turn 60 | dog ran n | 0 penned | passed gate 1
+    turn 184 | shepherd kept quiet | dog ran sw | 0 penned | passed gate 2
+    Passed 2 of 2 gates.
+    Penned 5 of 6 sheep in 300 turns, with 12 whistles.
+    Score: 1700
+
+- **A gate** is a patch of grass, 3 by 3, and blocks nothing. The shepherd's map shows it as its
+  number, under any animal, until it's passed or missed. Then it's grass again.
+- **Where they are** is fixed by the seed and the number of sheep, and adding a gate doesn't move the
+  earlier ones. A gate's middle is at least 5 steps from the fence and the shepherd, and 4 from any
+  other gate's middle. No sheep starts on one. Each is equally likely to be anywhere that's allowed.
+- **To pass a gate,** have at least 4 sheep, or more than half of the whole flock, standing on it
+  after the sheep have moved, with the dog within 3 steps of one of those sheep. Only the
+  lowest-numbered gate that's left can be passed, so it's one a turn at most.
+- **When the first sheep is penned,** every gate that's left is missed for good, and the turn's line
+  ends with something like `| missed 2 gates`. A gate that's passed in that same turn still counts.
+- **Each gate passed scores** 100 for every sheep in the whole flock, even if a program ends later.
+  Penned sheep still score 100 each. Spare turns and whistles only count if you pass every gate and
+  pen every sheep.
+
+**Why two for a contest?** Without gates, a dog that ignores every whistle and counts its steps from
+the pen does about as well as the example pair, which averages 632 on seeds 1 to 100. No counting can
+tell a dog where a gate is. With two gates such a dog averages about 700, and the pair 1,425. Two
+also leave plenty to improve, and are still within reach: the examples finish the
+whole course in 75 of those games with one gate, 37 with two, and 20 with three.
 
 ## Writing a program
 
@@ -110,7 +160,8 @@ needs more, use `--no-sandbox`, but only with programs that you trust.
 
 The sandbox doesn't stop every cheat, so read the winners' code. A pair could still signal by locking
 a system file, by watching a file's size (even the replay's), by losing turns on purpose, or by
-delaying the next turn with a flood of prints or other load.
+delaying the next turn with a flood of prints or other load. A dog that guessed the seed could also
+work out where the gates are.
 
 ## What's proved, and what's tested
 
@@ -131,22 +182,27 @@ Proved:
   both beside the pen and within 2 steps of the dog. A frightened sheep never chooses a step toward
   the dog, and only chooses to stand still if it has no step away. A calm one never chooses a step
   into the pen. That each sheep then takes the step that it chose is only tested.
-- **The score** is as the rules say, and with the same options, more sheep always beat fewer.
+- **Gates** are only placed where the rules allow. One is passed just when the rules say, so at most
+  once, in its order, and never in a turn after the first sheep was penned, which misses all the
+  rest. With the same seed and replies, the sheep and the dog's view are the same whatever the gates.
+  That each allowed place is as likely, and that adding a gate moves no other, are only tested.
+- **The score** is as the rules say. With the same options, more sheep always beat fewer if as many
+  gates were passed, and passing more gates never scores less.
 - **The replay's record** of a turn has the real replies, the whistles blown and heard, whether the
-  dog was blocked, and the number penned. Working out why a turn was lost, and wording and printing
-  the record, are only tested.
+  dog was blocked, the number penned, and the gates passed and missed. Working out why a turn was
+  lost, and wording and printing the record, are only tested.
 - **Standard error.** Of what's read from a program in a turn, the first and last 4,096 bytes are
   kept, and all of it if there are at most 8,192. Reading it all and printing it are only tested.
 
 The compiler checks that the game's rules can't reach a clock, a file or any randomness but the
-seed's, so the same seed and moves always give the same sheep and score.
+seed's, so the same seed, options and moves always give the same sheep, gates and score.
 
-Checked as it runs: that no turn is played after the game is over, and that the flock is laid out
-on free squares.
+Checked as it runs: that no turn is played after the game is over, that the flock is laid out on
+free squares, and that there's room for each gate.
 
 Only tested:
-- That a saved seed still gives the same game after a change to the referee. The example above is
-  pinned turn by turn, in src/golden/, and six more games by their checksums.
+- That a saved seed still gives the same game after a change to the referee. Both examples above
+  are pinned, with their replies in src/golden/. So are six more games, and five seeds' gates.
 - When the game pauses, and that a slow or garbled reply loses only its own turn, within the limits
   above. Generated games are compared with a plain model, in src/model.tests, for each turn's line
   in the replay, all that both programs are sent, and how long the game takes.

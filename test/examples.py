@@ -3,6 +3,7 @@
 import os
 import re
 import subprocess
+import textwrap
 from pathlib import Path
 
 PROJECT = Path(__file__).resolve().parent.parent
@@ -103,10 +104,16 @@ first = play()
 assert play("--seed", re.match(r"Seed (\d+):", first)[1]) == first, first.splitlines()[0]
 assert len({play("--turns", "1").splitlines()[0] for _ in range(3)}) > 1, "the seed isn't random"
 
-# README.md's example prints the lines that it says, in that order.
+# README.md's examples print the lines that it says, in that order.
 readme = (PROJECT / "README.md").read_text()
-[seed] = re.findall(r"play examples/shepherd.py examples/dog.py --seed (\d+) --fast\n", readme)
-[excerpt] = re.findall(r"a few of its lines:\n\n((?:    .*\n)+)", readme)
-quoted = [line.strip() for line in excerpt.splitlines()]
-printed = [line for line in play("--seed", seed).splitlines() if line in quoted]
-assert printed == quoted and quoted[-1] == "Score: 731", printed
+commands = re.findall(r"play examples/shepherd.py examples/dog.py (--seed \d+) --fast(.*)\n", readme)
+excerpts = re.findall(r"a few of its lines:\n\n((?:    .*\n)+)", readme)
+assert len(commands) == len(excerpts) == 2
+for (seed, options), excerpt, points in zip(commands, excerpts, [731, 1700]):
+    quoted = [line.strip() for line in excerpt.splitlines()]
+    replay = play(*seed.split(), *options.split())
+    printed = [line for line in replay.splitlines() if line in quoted]
+    assert printed == quoted and quoted[-1] == f"Score: {points}", printed
+
+[part] = re.findall(r"first map:\n\n((?:    .*\n)+)", readme)
+assert textwrap.dedent(part) in replay.split("\n\n")[0]
