@@ -1,7 +1,9 @@
 # Notes
 
 ## Open questions
-None.
+- **Should a scorecard hide even a crashed program's last messages?** The ticket for `--games` leaves
+  out the programs' messages, but doesn't name rule 8, so that's kept. A program that ends by itself
+  has its last messages shown on standard error. The scorecard is the same either way.
 
 ## Rules that must always hold
 1. The dog is told only what's near it and the whistles that have reached it.
@@ -15,10 +17,13 @@ None.
 6. No sheep is lost or counted twice, and no two animals share a square.
 7. The replay shows what was really whistled, heard and done.
 8. What a program last wrote to standard error before it ended is always shown, except that Ctrl-C or
-   another signal to the referee may lose the unfinished turn's.
+   another signal to the referee may lose the unfinished turn's. With `--games`, that's only for a
+   program that ends by itself, and not one that the referee kills.
 9. The dog can learn of the gates only by whistles. With the same seed and replies, every turn's dog
    view and sheep are the same with gates as without.
 10. A gate scores at most once, only in its order, and never in a turn after the first sheep was penned.
+11. Each game on a scorecard scores just what it would if played alone with that seed and the same replies.
+12. A scorecard's total is exactly the sum of the scores above it.
 
 ## Other rules
 - A whistle's delay is fixed by where the dog was when it was blown. Two can arrive in one turn.
@@ -44,3 +49,6 @@ None.
 - A sandboxed program gets none of the user's variables, and a PATH of just the system's folders.
 - When the game or the referee ends, both programs are killed, with anything that they started.
   The game doesn't wait for more messages, and those already written count as its last turn's.
+- With `--games`, a program's last messages are those of the last two turns in which it wrote any,
+  since a crash's can be split between two. They come before that game's line.
+- A scorecard that can't be written gets the replay's message: "the replay was lost".
