@@ -6,7 +6,8 @@ import ./game { Setup, Turns }
 import ./launch
 import ./paddock { FlockSize }
 import ./players { Players, Timing }
-import ./referee
+import ./referee { Report }
+import ./scorecard { GameCount }
 
 const usual_turns = 200
 const turns_per_gate = 50
@@ -18,11 +19,12 @@ claim never uses Players.ask except [referee.run]
 
 // Referees a herding game between a shepherd program and a dog program.
 type Sheepdog =
-  | play(shepherd: cli.File, dog: cli.File, Options)  // play one game, and print its replay
+  | play(shepherd: cli.File, dog: cli.File, Options)  // print a game's replay, or a scorecard
   | sandbox(program: cli.File)  // run one program as the referee does, to try it by hand
 
 data Options {
   seed: u64?,            // which game to play (a random one if left out)
+  games: GameCount?,     // play up to 100 seeds in a row, and print just a scorecard
   sheep: FlockSize = 6,  // how many sheep there are
   gates: GateCount = 0,  // how many gates to pass before the pen, up to 3
   turns: Turns?,         // how many turns there are: if left out, 200 and 50 more for each gate
@@ -32,6 +34,11 @@ data Options {
   fast: Bool,            // for practice: start each turn as soon as both have replied
   no_sandbox: Bool,      // let the programs use files, the network and other programs
   no_maps: Bool,         // leave the maps out of the replay
+} where has_enough_seeds(seed, games), "the last game's seed would be over 18446744073709551615"
+
+fn has_enough_seeds(seed: u64?, games: GameCount?) -> Bool {
+  (some(first), some(count)) = (seed, games) else return true
+  i128(first) + count - 1 <= u64.max_value()
 }
 
 type Wait = Duration where it > 0s, "has to be more than 0s"
@@ -42,35 +49,47 @@ Options is cli.Cli
 
 fn play(shepherd: Path, dog: Path, options: Options) -> u8 {
   // A random seed is kept short enough to type again.
-  seed = options.seed else u64(Random.below(1_000_000_000))
+  first_seed = options.seed else u64(Random.below(1_000_000_000))
   turns = options.turns else (usual_turns + turns_per_gate * options.gates)
-  setup = Setup {
-    seed,
-    sheep: options.sheep,
-    gates: options.gates,
-    turns,
-    whistles: options.whistles,
-  }
-
   timing = Timing { reply: options.time, grace: options.grace, is_steady: not options.fast }
   is_sandboxed = not options.no_sandbox
-  var pair = Players(
-    launch.start(shepherd, is_sandboxed),
-    launch.start(dog, is_sandboxed),
-  ) catch e {
-    return io.report(2, "sheepdog: {e}")
-  }
-
-  is_finished = referee.run(setup, edit pair, timing, not options.no_maps) catch e {
-    referee.dismiss(edit pair)
-    return if e.reason is :closed {
-      141
-    } else {
-      io.report(3, "sheepdog: the replay was lost: {e}")
+  report: Report = if options.games is none { :replay(not options.no_maps) } else { :scorecard }
+  games = options.games else 1
+  var total: i128 = 0, are_all_finished = true
+  for index in 0..games {
+    setup = Setup {
+      seed: first_seed + u64(index),
+      sheep: options.sheep,
+      gates: options.gates,
+      turns,
+      whistles: options.whistles,
     }
+
+    var pair = Players(
+      launch.start(shepherd, is_sandboxed),
+      launch.start(dog, is_sandboxed),
+    ) catch e {
+      return io.report(2, "sheepdog: {e}")
+    }
+
+    verdict = referee.run(setup, edit pair, timing, report) catch e {
+      referee.dismiss(edit pair)
+      return report_lost_output(e)
+    }
+
+    total += verdict.score
+    if not verdict.is_finished { are_all_finished = false }
   }
 
-  if is_finished { 0 } else { 1 }
+  if report is :scorecard {
+    io.write_stdout(scorecard.closing(games, total)) catch e { return report_lost_output(e) }
+  }
+
+  if are_all_finished { 0 } else { 1 }
+}
+
+fn report_lost_output(e: io.Error) -> u8 {
+  if e.reason is :closed { 141 } else { io.report(3, "sheepdog: the replay was lost: {e}") }
 }
 
 fn main() -> u8 {

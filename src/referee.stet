@@ -1,4 +1,4 @@
-// Runs one game between two programs, and prints its replay as it goes.
+// Runs one game between two programs, and prints its replay as it goes, or its scorecard line.
 import exec
 import io
 import ./game { Game, Setup }
@@ -6,10 +6,16 @@ import ./maps
 import ./players { Players, Role, Timing }
 import ./replay
 import ./replies { Inbox }
+import ./scorecard
 import ./views
 
-// Returns false if the game was cut short because a program ended.
-pub fn run(setup: Setup, edit players: Players, timing: Timing, shows_maps: Bool) -> Bool {
+// What's printed of a game.
+pub type Report = replay(shows_maps: Bool) | scorecard
+
+// A game isn't finished if it was cut short because a program ended.
+pub data Verdict { score: Int, is_finished: Bool }
+
+pub fn run(setup: Setup, edit players: Players, timing: Timing, report: Report) -> Verdict {
   // The programs are asked once for each turn, with the views of the game as it stands then.
   claim before Players.ask(_, turn, _, _, _) { turn == Players.ask.calls.size + 1 }
   claim before Players.ask(_, turn, shepherd_view, _, _) {
@@ -33,7 +39,7 @@ pub fn run(setup: Setup, edit players: Players, timing: Timing, shows_maps: Bool
   }
 
   var game = Game(setup), quits = ""
-  print_frame(replay.opening(setup), game, shows_maps)
+  print_frame(replay.opening(setup), game, report)
   while not game.is_over() {
     invariant game.turns_played == Players.ask.calls.size
 
@@ -50,14 +56,19 @@ pub fn run(setup: Setup, edit players: Players, timing: Timing, shows_maps: Bool
       players.dog.inbox.dog_answer(),
     )
     if game.is_over() { dismiss(edit players) } else { print_chatter(edit players) }
-    print_frame(entry.line(), game, shows_maps)
+    print_frame(entry.line(), game, report)
   }
 
-  io.write_stdout(quits + replay.closing(game))
-  quits.is_empty()
+  io.write_stdout(match report {
+    :replay(_) => quits + replay.closing(game)
+    :scorecard => scorecard.line(game) + quits
+  })
+
+  Verdict { score: game.score(), is_finished: quits.is_empty() }
 }
 
-fn print_frame(line: Str, game: Game, shows_maps: Bool) {
+fn print_frame(line: Str, game: Game, report: Report) {
+  :replay(shows_maps) = report else return
   io.write_stdout(
     if shows_maps { "{line}{maps.whole(game.paddock, game.course)}\n" } else { "{line}" }
   )
