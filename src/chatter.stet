@@ -27,6 +27,8 @@ pub fn Chatter.receive(edit self, bytes: [u8]) {
   @kept = joined
 }
 
+pub fn Chatter.is_empty(self) -> Bool { @kept.is_empty() }
+
 pub fn Chatter.lines(self) -> List<Text> {
   if not @has_gap { return safe_lines(@kept) }
   var lines = safe_lines(@kept.first_items(bytes_per_end))

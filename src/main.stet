@@ -24,7 +24,7 @@ type Sheepdog =
 
 data Options {
   seed: u64?,            // which game to play (a random one if left out)
-  games: GameCount?,     // play up to 100 seeds in a row, and print just a scorecard
+  games: GameCount?,     // how many seeds to play in a row, for a scorecard in place of the replay
   sheep: FlockSize = 6,  // how many sheep there are
   gates: GateCount = 0,  // how many gates to pass before the pen, up to 3
   turns: Turns?,         // how many turns there are: if left out, 200 and 50 more for each gate
@@ -73,7 +73,7 @@ fn play(shepherd: Path, dog: Path, options: Options) -> u8 {
     }
 
     verdict = referee.run(setup, edit pair, timing, report) catch e {
-      referee.dismiss(edit pair)
+      referee.dismiss(edit pair, report)
       return report_lost_output(e)
     }
 

@@ -937,3 +937,91 @@ test "no more games are played once the scorecard is closed" {
     expect Exec.calls.size == 2 * 2
   })
 }
+
+// A program's first turns, in each of which it writes one of these messages and then replies.
+fn chatting(word: Str, messages: [Text]) -> List<ScriptStep> {
+  var steps = List<ScriptStep>()
+  for i, message in messages {
+    steps.extend([:read_until("end\n"), :stderr(message), :stdout("{i + 1} {word}\n")])
+  }
+
+  steps
+}
+
+fn thinking_aloud(word: Str) -> Script {
+  Script { steps: chatting(word, List.filled(9, "thinking\n")) + [:read_to_end] }
+}
+
+test "a scorecard leaves out the programs' messages" {
+  with_game(
+    thinking_aloud("quiet"),
+    thinking_aloud("stay"),
+    "--games 2 {each("", "--fast")}",
+    result => {
+      expect result == CommandResult {
+        stdout: """
+          Seed 1: penned 0 of 6 sheep, scored 0.
+          Seed 2: penned 0 of 6 sheep, scored 0.
+          Total for 2 games: 0
+
+          """,
+      }
+    },
+  )
+}
+
+// When a program ends, after it has answered three turns. It's noticed on the next, if there is
+// one.
+table Crash         | turns: Int | exit_code: Int {
+  in_place_of_reply | 9          | 1
+  after_reply       | 9          | 1
+  after_last_reply  | 3          | 0
+}
+
+test "beside a scorecard, a program that ends has its last messages shown, and its partner doesn't" {
+  (crash, is_dog) = (each(Crash.all), each(true, false))
+  (name, word) = if is_dog { ("dog", "stay") } else { ("shepherd", "quiet") }
+  var steps = chatting(word, ["one\n", "two\n", "three\n"])
+  if crash is :in_place_of_reply { steps.push(:read_until("end\n")) }
+  steps.push(:stderr("crashed\n"))
+  crashing = Script { steps, code: 1 }
+  (shepherd, dog) = if is_dog {
+    (thinking_aloud("quiet"), crashing)
+  } else {
+    (crashing, thinking_aloud("stay"))
+  }
+
+  with_long_game(crash.turns, shepherd, dog, "--games 2", result => {
+    earlier = if crash is :in_place_of_reply { "" } else { "{name}: two\n" }
+    expect result.stderr == "{earlier}{name}: three\n{name}: crashed\n".repeat(2)
+    expect result.exit_code == crash.exit_code and not result.stdout.contains("crashed")
+  })
+}
+
+test "they're shown however long before the end they were written" {
+  dog = Script { steps: chatting("stay", ["giving up soon\n", "", "", "", ""]) }
+  with_long_game(9, thinking_aloud("quiet"), dog, "--games 1 {each("", "--fast")}", result => {
+    expect result.exit_code == 1 and result.stderr == "dog: giving up soon\n"
+  })
+}
+
+test "they're shown even if the game is over before the program's end is noticed" {
+  sim.set_max_delay(0ms)
+  dog = Script { steps: chatting("stay", [""]) + [:stderr("crashed\n")], code: 1 }
+  with_long_game(1, saying("quiet"), dog, "--games 1 --fast", result => {
+    expect result.exit_code == 0 and result.stderr == "dog: crashed\n"
+  })
+}
+
+test "they're shown as that turn ends, and just once, even if the scorecard is then closed" {
+  scenarios.run(main, autostart: false, () => {
+    install("shepherd", thinking_aloud("quiet"))
+    install("dog", Script { steps: chatting("stay", ["goodbye\n"]) })
+    running = start_command("play shepherd dog --games 2 --time 2s --grace 0s")
+    _ = tasks.sleep(3s)
+    expect running.stderr() == "dog: goodbye\n" and running.stdout() == ""
+
+    running.close_output()
+    expect running.wait_for_exit(5s) == 141 and running.stderr() == "dog: goodbye\n"
+  })
+}

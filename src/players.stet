@@ -13,6 +13,9 @@ import ./views { DogView }
 const turns_until_stuck = 3
 const stuck_pause_interval = 10
 
+// A program that crashes just after a reply may write why across the end of a turn.
+const turns_of_last_words = 2
+
 pub type Role = shepherd | dog
 
 pub data Timing {
@@ -28,8 +31,11 @@ pub data Timing {
 pub type Player {
   pub readonly inbox: Inbox,
   chatter: Chatter = Chatter(),
+  // Its messages from the last turns in which it wrote any, if they haven't been shown.
+  last_words: List<Chatter> = [],
   // How the program ended, if it has.
   ending: exec.ExitStatus? = none,
+  has_ended_by_itself: Bool = false,
   // How many turns in a row, up to the last, have ended with no reply, even a slow one.
   unanswered_turns: Size = 0,
 }
@@ -59,6 +65,16 @@ pub fn Players.of(self, role: Role) -> edit Player {
 // What the program has written to standard error since this was last called.
 pub fn Players.take_chatter(edit self, role: Role) -> Chatter {
   replace(edit @of(role).chatter, Chatter())
+}
+
+// Holds back this turn's messages, and returns the last ones once the program has ended by itself.
+pub fn Players.take_last_words(edit self, role: Role) -> List<Text> {
+  chatter = @take_chatter(role)
+  edit player = @of(role)
+  if not chatter.is_empty() { player.last_words.push(chatter) }
+  if player.last_words.size > turns_of_last_words { _ = player.last_words.remove(0) }
+  if not player.has_ended_by_itself { return [] }
+  replace(edit player.last_words, []).flat_map(each => each.lines())
 }
 
 // How the program ended, if it did so without replying to this turn.
@@ -151,11 +167,19 @@ fn Players.listen(edit self, deadline: MonotonicTime) -> Bool {
   while @running.next() is some(event) {
     match event {
       :output(role, bytes) => @of(role).inbox.receive(bytes)
-      :exited(role, result) => @of(role).ending = result.status
+      :exited(role, result) => {
+        @of(role).ending = result.status
+        @of(role).has_ended_by_itself = not was_stopped(result)
+      }
       :error(role, bytes) => @of(role).chatter.receive(bytes)
       :writable(_) => {}
     }
   }
 
   time_left > 0s
+}
+
+// `stop` may come too late to kill a program, if it had just ended and that wasn't noticed yet.
+fn was_stopped(result: exec.RunResult) -> Bool {
+  result.status is :canceled and result.stop_result is some(:killed(9) | :timed_out)
 }

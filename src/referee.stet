@@ -46,7 +46,7 @@ pub fn run(setup: Setup, edit players: Players, timing: Timing, report: Report) 
     players.ask(game.turn(), views.for_shepherd(game), views.for_dog(game), timing)
     quits = describe_quits(players, game.turn())
     if not quits.is_empty() {
-      dismiss(edit players)
+      dismiss(edit players, report)
       break
     }
 
@@ -55,7 +55,7 @@ pub fn run(setup: Setup, edit players: Players, timing: Timing, report: Report) 
       players.shepherd.inbox.shepherd_answer(),
       players.dog.inbox.dog_answer(),
     )
-    if game.is_over() { dismiss(edit players) } else { print_chatter(edit players) }
+    if game.is_over() { dismiss(edit players, report) } else { print_chatter(edit players, report) }
     print_frame(entry.line(), game, report)
   }
 
@@ -75,14 +75,20 @@ fn print_frame(line: Str, game: Game, report: Report) {
 }
 
 // Ends both programs before showing the last turn's messages, so that none is left unread.
-pub fn dismiss(edit players: Players) {
+pub fn dismiss(edit players: Players, report: Report) {
   players.stop()
-  print_chatter(edit players)
+  print_chatter(edit players, report)
 }
 
-fn print_chatter(edit players: Players) {
+// A scorecard leaves out the programs' messages, but never hides why one of them ended.
+fn print_chatter(edit players: Players, report: Report) {
   for role in Role.all {
-    for line in players.take_chatter(role).lines() { io.print_error("{role.name}: {line}") }
+    lines = match report {
+      :replay(_) => players.take_chatter(role).lines()
+      :scorecard => players.take_last_words(role)
+    }
+
+    for line in lines { io.print_error("{role.name}: {line}") }
   }
 }
 
