@@ -7,7 +7,7 @@ import ./launch
 import ./paddock { FlockSize }
 import ./players { Players, Timing }
 import ./referee { Report }
-import ./scorecard { GameCount }
+import ./scorecard { GameCount, Scorecard }
 
 const usual_turns = 200
 const turns_per_gate = 50
@@ -48,15 +48,49 @@ Sheepdog is cli.Cli
 Options is cli.Cli
 
 fn play(shepherd: Path, dog: Path, options: Options) -> u8 {
+  // Each game has the next seed, the options that it would have alone, and newly started programs.
+  claim before referee.run(setup, _, _, _) {
+    if options.seed is some(first) { setup.seed == first + referee.run.calls.size }
+  }
+
+  claim before referee.run(setup, _, timing, _) {
+    setup.sheep == options.sheep
+      and setup.gates == options.gates
+      and setup.turns == (options.turns else (200 + 50 * options.gates))
+      and setup.whistles == options.whistles
+      and timing
+        == Timing { reply: options.time, grace: options.grace, is_steady: not options.fast }
+  }
+
+  claim before referee.run(_, _, _, _) {
+    launch.start.calls.size == 2 * (referee.run.calls.size + 1)
+  }
+
+  // Each game is put on the scorecard once, as it ends, and there's only a total once they all are.
+  claim before Scorecard.record(card, game) {
+    card.scores.size == Scorecard.record.calls.size
+      and card.scores.size == referee.run.calls.size - 1
+      and last referee.run returned verdict
+      and identical(verdict.game, game)
+  }
+
+  claim before Scorecard.closing(card) {
+    options.games == card.scores.size and card.scores.size == Scorecard.record.calls.size
+  }
+
   // A random seed is kept short enough to type again.
   first_seed = options.seed else u64(Random.below(1_000_000_000))
   turns = options.turns else (usual_turns + turns_per_gate * options.gates)
   timing = Timing { reply: options.time, grace: options.grace, is_steady: not options.fast }
   is_sandboxed = not options.no_sandbox
   report: Report = if options.games is none { :replay(not options.no_maps) } else { :scorecard }
-  games = options.games else 1
-  var total: i128 = 0, are_all_finished = true
-  for index in 0..games {
+  var card = Scorecard(), are_all_finished = true
+  for index in 0..(options.games else 1) {
+    invariant referee.run.calls.size == index and launch.start.calls.size == 2 * index
+    invariant if report is :scorecard {
+      card.scores.size == index and Scorecard.record.calls.size == index
+    }
+
     setup = Setup {
       seed: first_seed + u64(index),
       sheep: options.sheep,
@@ -77,12 +111,16 @@ fn play(shepherd: Path, dog: Path, options: Options) -> u8 {
       return report_lost_output(e)
     }
 
-    total += verdict.score
-    if not verdict.is_finished { are_all_finished = false }
+    if not verdict.quits.is_empty() { are_all_finished = false }
+    if report is :scorecard {
+      io.write_stdout(card.record(verdict.game) + verdict.quits) catch e {
+        return report_lost_output(e)
+      }
+    }
   }
 
   if report is :scorecard {
-    io.write_stdout(scorecard.closing(games, total)) catch e { return report_lost_output(e) }
+    io.write_stdout(card.closing()) catch e { return report_lost_output(e) }
   }
 
   if are_all_finished { 0 } else { 1 }

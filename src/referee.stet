@@ -1,4 +1,4 @@
-// Runs one game between two programs, and prints its replay as it goes, or its scorecard line.
+// Runs one game between two programs, and prints its replay as it goes, if that's wanted.
 import exec
 import io
 import ./game { Game, Setup }
@@ -6,14 +6,13 @@ import ./maps
 import ./players { Players, Role, Timing }
 import ./replay
 import ./replies { Inbox }
-import ./scorecard
 import ./views
 
-// What's printed of a game.
+// How a game is shown. For a scorecard, it's played with no replay.
 pub type Report = replay(shows_maps: Bool) | scorecard
 
-// A game isn't finished if it was cut short because a program ended.
-pub data Verdict { score: Int, is_finished: Bool }
+// The game as it ended, and a line for each program that cut it short.
+pub data Verdict { game: Game, quits: Text }
 
 pub fn run(setup: Setup, edit players: Players, timing: Timing, report: Report) -> Verdict {
   // The programs are asked once for each turn, with the views of the game as it stands then.
@@ -38,6 +37,9 @@ pub fn run(setup: Setup, edit players: Players, timing: Timing, report: Report) 
     last Inbox.dog_answer(inbox) returned answer and answer == dog and inbox.turn == played.turn()
   }
 
+  // The game that's returned is the one that was asked for.
+  claim if succeeds { result.game.setup == setup }
+
   var game = Game(setup), quits = ""
   print_frame(replay.opening(setup), game, report)
   while not game.is_over() {
@@ -59,12 +61,8 @@ pub fn run(setup: Setup, edit players: Players, timing: Timing, report: Report) 
     print_frame(entry.line(), game, report)
   }
 
-  io.write_stdout(match report {
-    :replay(_) => quits + replay.closing(game)
-    :scorecard => scorecard.line(game) + quits
-  })
-
-  Verdict { score: game.score(), is_finished: quits.is_empty() }
+  if report is :replay(_) { io.write_stdout(quits + replay.closing(game)) }
+  Verdict { game, quits }
 }
 
 fn print_frame(line: Str, game: Game, report: Report) {
