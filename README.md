@@ -24,12 +24,39 @@ The replay has a line and a map for each turn. Here are a few of its lines:
 Copy the examples, and try to beat that. Leave out `--fast` to watch the game as it's played, add
 `--no-maps` for just the lines, or add `> replay.txt` to keep it. `play --help` lists the options.
 
-For a contest, use `--gates 2`, leave out `--fast`, and give every pair the same long seed that none
-of them has seen. [Gates](#gates) are what make a pair need its code.
+For a contest, use `--gates 2 --games 10`, leave out `--fast`, and give every pair the same long seed
+that none of them has seen. [Gates](#gates) are what make a pair need its code, and
+[ten games](#several-games) even out the luck. They take up to about ten minutes, plus any pauses.
 
 The exit code is 0 for a finished game, 1 if a program ended during it, 2 if it couldn't start, and
 3 if the replay couldn't be written. A program counts as ending on turn 1 if `env` can't find its
 interpreter, or if that's somewhere the sandbox can't read, such as your home folder.
+
+## Several games
+
+`--games N` plays from 1 to 100 games, on the seed and those that follow it, and prints a scorecard
+in place of the replay. Both programs are started afresh for each game, and the other options apply
+to every game.
+
+    tmp/sheepdog play examples/shepherd.py examples/dog.py --seed 20 --games 3 --gates 2 --fast
+
+A line is printed as each game finishes, and then the total:
+
+    Seed 20: passed 2 of 2 gates, penned 5 of 6 sheep, scored 1700.
+    Seed 21: passed 0 of 2 gates, penned 6 of 6 sheep, scored 600.
+    Seed 22: passed 2 of 2 gates, penned 6 of 6 sheep, scored 1861.
+    Total for 3 games: 4161
+
+To see a game's replay, play its seed alone: here, `--seed 21 --gates 2` with no `--games`. It's the
+same game, so long as the programs give the same replies.
+
+If a program ends during a game, that score stands, a `The game stopped` line follows, and the other
+games are still played. The exit code is then 1. If a game can't start or the scorecard can't be
+written, the referee stops there with no total, and with exit code 2 or 3. The last seed can't be
+over 18446744073709551615.
+
+The programs' own messages are left out, except that one that ends by itself has its last ones shown
+on standard error, so that a crash is explained. Add `2> errors.txt` to keep those off the projector.
 
 ## The rules
 
@@ -150,9 +177,9 @@ For an unanswered turn, the replay gives the first of these reasons that applies
 A reply with the right number is `too slow` if it comes in the pause, and `garbled` if it comes in
 time with a wrong word.
 
-To debug, print to standard error, which is shown after each turn. Of more than 8,192 bytes in a
-turn, you see the first 4,096 and the last 4,096, so the reason for a crash isn't lost. If you stop
-the referee with Ctrl-C, the unfinished turn's messages aren't shown.
+To debug, print to standard error, which is shown after each turn of a replay. Of more than 8,192
+bytes in a turn, you see the first 4,096 and the last 4,096, so the reason for a crash isn't lost. If
+you stop the referee with Ctrl-C, the unfinished turn's messages aren't shown.
 
 Each program runs in a sandbox. It can read its own file and the system's programs and libraries,
 but it can't write files, open sockets, send signals or start other programs. For a language that
@@ -188,6 +215,10 @@ Proved:
   That each allowed place is as likely, and that adding a gate moves no other, are only tested.
 - **The score** is as the rules say. With the same options, more sheep always beat fewer if as many
   gates were passed, and passing more gates never scores less.
+- **A scorecard's** line for a game ends with that game's score, and the total is exactly the sum of
+  those scores, once every game has its line. Each game has the same sheep count, gate count, turns,
+  whistles and time limits as it would alone, and with `--seed`, the next seed. That it then goes just
+  as it does alone, the rest of the wording, and printing the lines are only tested.
 - **The replay's record** of a turn has the real replies, the whistles blown and heard, whether the
   dog was blocked, the number penned, and the gates passed and missed. Working out why a turn was
   lost, and wording and printing the record, are only tested.
@@ -206,6 +237,7 @@ Only tested:
 - When the game pauses, and that a slow or garbled reply loses only its own turn, within the limits
   above. Generated games are compared with a plain model, in src/model.tests, for each turn's line
   in the replay, all that both programs are sent, and how long the game takes.
+- Which messages are shown beside a scorecard.
 - That a program loses no turn when it's the referee that's held up, as by Ctrl-Z.
 - Bunching, the timing, the exit codes, the sandbox, and that no program is left running.
 

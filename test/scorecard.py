@@ -6,12 +6,12 @@ import subprocess
 from pathlib import Path
 from harness import REFEREE, expect, install, player
 
-EXAMPLES = Path(__file__).resolve().parent.parent / "examples"
+PROJECT = Path(__file__).resolve().parent.parent
 
 
 def install_examples(before_reply=""):
     for name in "shepherd", "dog":
-        text = (EXAMPLES / f"{name}.py").read_text()
+        text = (PROJECT / "examples" / f"{name}.py").read_text()
         assert text.count("print(turn, ") == 1
         install(name, text.replace("print(turn, ", f"{before_reply}print(turn, "))
 
@@ -66,6 +66,11 @@ expect(play("--seed 22 --gates 1 --games 1"), [
     "Seed 22: passed 1 of 1 gate, penned 6 of 6 sheep, scored 1389.",
     "Total for 1 game: 1389",
 ])
+
+# README.md's scorecard is what its command prints.
+readme = (PROJECT / "README.md").read_text()
+[(options, shown)] = re.findall(r"dog.py (.*--games.*) --fast\n\n.*\n\n((?:    .*\n)+)", readme)
+expect(play(options), [line.strip() for line in shown.splitlines()])
 
 # The most games need no more open files than a few do.
 card = play("--seed 1 --games 100",
