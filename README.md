@@ -232,7 +232,7 @@ Checked as it runs: that no turn is played after the game is over, that the floc
 free squares, and that there's room for each gate.
 
 Only tested:
-- That a saved seed still gives the same game after a change to the referee. Both examples above
+- That a saved seed still gives the same game after a change to the referee. Both replays above
   are pinned, with their replies in src/golden/. So are six more games, and five seeds' gates.
 - When the game pauses, and that a slow or garbled reply loses only its own turn, within the limits
   above. Generated games are compared with a plain model, in src/model.tests, for each turn's line
