@@ -195,35 +195,40 @@ work out where the gates are.
 Proved:
 - **The dog's view** depends only on the turn, the whistles that it has just heard and the squares
   within 3 steps. In each turn, each program's own view is queued for it once, even if it has fallen
-  behind, and nothing else is. The wording of the dog's view, the drawing of the maps, and getting
-  the queue down the right program's pipe are only tested.
+  behind, and nothing else is. That it then goes down the right program's pipe is only tested.
 - **Whistles.** The dog's view has only the shepherd's whistles, in the order blown, each once, and
-  never more than the game allows. Each is due after exactly the `delay` that the shepherd was told,
-  which grows with distance, and is in the view for that turn.
-- **Replies.** A reply counts only if it has this turn's number, and came before the turn was closed.
-  The first such line is kept, and if its word is a move or a whistle, that's carried out, unless the
-  way is blocked or no whistle is left. A lost turn moves no dog and spends no whistle. Splitting
-  the output into lines, numbers and words, telling whose it is, and closing on time are only tested.
+  never more than the game allows. Each is in the dog's view after exactly the `delay` that the
+  shepherd was told, which grows with distance.
+- **Replies.** Only the first line with this turn's number counts, and only if it came before the
+  referee called time. Its move or whistle is carried out, unless the way is blocked, no whistle is
+  left, or the game stops in that turn. A dog that loses a turn stays put, and a shepherd that loses
+  one spends no whistle. Splitting the output into lines, numbers and words, telling whose it is,
+  and calling time at the right moment are only tested.
 - **Sheep.** Loose and penned sheep always add up to the flock. No two animals share a square, none
   stands on the shepherd, and no loose sheep is left in the pen. A turn pens no more sheep than were
   both beside the pen and within 2 steps of the dog. A frightened sheep never chooses a step toward
   the dog, and only chooses to stand still if it has no step away. A calm one never chooses a step
   into the pen. That each sheep then takes the step that it chose is only tested.
-- **Gates** are only placed where the rules allow. One is passed just when the rules say, so at most
-  once, in its order, and never in a turn after the first sheep was penned, which misses all the
-  rest. With the same seed and replies, the sheep and the dog's view are the same whatever the gates.
-  That each allowed place is as likely, and that adding a gate moves no other, are only tested.
-- **The score** is as the rules say. With the same options, more sheep always beat fewer if as many
-  gates were passed, and passing more gates never scores less.
-- **A scorecard's** line for a game ends with that game's score, and the total is exactly the sum of
-  those scores, once every game has its line. Each game has the same sheep count, gate count, turns,
-  whistles and time limits as it would alone, and with `--seed`, the next seed. That it then goes just
-  as it does alone, the rest of the wording, and printing the lines are only tested.
+- **Gates** are only placed where the rules allow. Each is passed just when the rules say: at most
+  once, and in its order. Once a sheep is penned, all that are left are missed. With the same seed
+  and replies, the sheep and the dog's view are the same whatever the gates. That each allowed place
+  is as likely, and that adding a gate moves no other, are only tested.
+- **The score** is worked out as the rules say. With the same options, more sheep always beat fewer
+  if as many gates were passed, and passing more gates never scores less.
+- **A scorecard's** lines each end with a game's score. The total is exactly their sum, and only
+  comes once every game has its line. Each game has as many sheep, gates, turns and whistles, and as
+  much time, as it would alone. With `--seed`, each has the next seed. That a random seed is followed
+  by the next ones, and that a game goes just as it does alone, are only tested.
 - **The replay's record** of a turn has the real replies, the whistles blown and heard, whether the
   dog was blocked, the number penned, and the gates passed and missed. Working out why a turn was
-  lost, and wording and printing the record, are only tested.
+  lost is only tested.
 - **Standard error.** Of what's read from a program in a turn, the first and last 4,096 bytes are
-  kept, and all of it if there are at most 8,192. Reading it all and printing it are only tested.
+  kept, and all of it if there are at most 8,192. That it's all read is only tested.
+
+Those proofs share two gaps, which are only tested:
+- Putting the results into words and printing them. That includes the maps, the dog's view and the
+  replay, even its `Score:` line.
+- That a game is played to its end, and that its score is taken from how it ended.
 
 The compiler checks that the game's rules can't reach a clock, a file or any randomness but the
 seed's, so the same seed, options and moves always give the same sheep, gates and score.
