@@ -331,8 +331,8 @@ test "the game doesn't wait for a program that has ended" {
   expect six_turns_time(prompt("low"), dog, "--fast") == 0s
 }
 
-// How a game went for one program. A loss reads as in "2 (too slow)".
-data Watched { pauses: List<Int> = [], losses: List<Text> = [], time: Duration = 0s }
+// How a game went for one program, whose right reply is `word`. A loss reads as in "2 (too slow)".
+data Watched { word: Text, pauses: List<Int> = [], losses: List<Text> = [], time: Duration = 0s }
 
 // Plays a program in each role, with and without --fast, beside a prompt partner. `steps` is given
 // a turn's number and the program's right reply to it.
@@ -342,7 +342,7 @@ fn watch(turns: Int, steps: fn(Int, ScriptStep) -> List<ScriptStep>) -> Watched 
     each((Role.dog, "stay", Role.shepherd, "quiet"), (Role.shepherd, "quiet", Role.dog, "stay"))
   options = "--seed 1 --turns {turns} --no-maps {each("", "--fast")}"
   player = program(List.filled_by(turns, i => steps(i + 1, :stdout("{i + 1} {word}\n"))))
-  var watched = Watched {}
+  var watched = Watched { word }
   scenarios.run(main, autostart: false, () => {
     install(role.name, player)
     install(partner.name, taking(partner_word, List.filled(turns, 0s)))
@@ -447,6 +447,32 @@ test "a garbled line comes before an earlier turn's reply, and that before half 
   watched =
     watch(5, (turn, reply) => [if turn == 3 { :stdout("2 e\n1 e\n{junk}3 e") } else { reply }])
   expect watched.losses == [loss]
+}
+
+test "the end of a line that was begun in the last turn isn't taken for a reply" {
+  (shepherd, dog) =
+    each((planning_aloud("quiet"), prompt("stay")), (prompt("quiet"), planning_aloud("stay")))
+  with_game(shepherd, dog, each("", "--fast"), result => {
+    expect column(result, 1) == "shepherd kept quiet, shepherd kept quiet, shepherd kept quiet"
+    expect column(result, 2) == "dog stayed, dog stayed, dog stayed"
+  })
+}
+
+fn planning_aloud(word: Str) -> Script {
+  program(List.filled_by(3, i => {
+    [:stdout("{i + 1} {word}\n"), :stdout("plan: "), :sleep(50ms), :stdout("{i + 2} s\n")]
+  }))
+}
+
+test "text with no line end spoils the reply that follows it, and no other" {
+  watched =
+    watch(3, (turn, reply) => if turn == 1 { [reply, :stdout("thinking")] } else { [reply] })
+  expect watched.losses == ["2 (garbled: \"thinking2 {watched.word}\")"]
+}
+
+test "a reply with no line end doesn't spoil the next" {
+  watched = watch(3, (turn, reply) => [if turn == 2 { :stdout("2 stay") } else { reply }])
+  expect watched.losses == [`2 (no line end after "2 stay")`]
 }
 
 test "a program that ends stops the game, after its last reply has counted" {

@@ -67,6 +67,15 @@ expect(play("--seed 22 --gates 1 --games 1"), [
     "Total for 1 game: 1389",
 ])
 
+# A debugging line that's written in pieces after each reply changes nothing.
+with open("dog", "a") as dog:
+    dog.write("    for piece in 'waiting for turn', ' ', int(turn) + 1, '\\n':\n"
+              "        print(piece, end='', flush=True)\n")
+for _ in range(3):
+    card = play("--seed 20 --games 10 --gates 2")
+    expect((len(card), card[-1]), (11, "Total for 10 games: 13340"))
+install_examples()
+
 # README.md's scorecard is what its command prints.
 readme = (PROJECT / "README.md").read_text()
 [(options, shown)] = re.findall(r"dog.py (.*--games.*) --fast\n\n.*\n\n((?:    .*\n)+)", readme)
