@@ -764,6 +764,39 @@ test "any run of slow and garbled replies loses those turns, and no others" (
   })
 }
 
+// A program that prints a debugging line on each side of every reply, in writes of these sizes and
+// then one for the rest. Most of a debugging line's endings would pass for replies by themselves.
+fn in_pieces(word: Str, padding: Int, sizes: [WriteSize]) -> Script {
+  program(List.filled_by(3, i => {
+    next = " {i + 2}".repeat(padding)
+    var rest = "at {i + 1} s\n{i + 1} {word}\nthen{next} s\n", steps = List<ScriptStep>()
+    for size in sizes {
+      piece = copy rest.first_bytes(size)
+      rest = copy rest[piece.size..]
+      steps.extend([:stdout(piece), :sleep(5ms)])
+    }
+
+    steps + [:stdout(rest)]
+  }))
+}
+
+type WriteSize = Int where 1 <= it <= 24
+type WriteSizes = List<WriteSize> where it.size <= 8
+
+test "if every reply ends in time, it makes no difference how lines are split into writes" (
+  sizes: WriteSizes,
+) {
+  sim.set_max_delay(0ms)
+  (padding, options) = (each(1, 50), each("", "--fast"))
+  (shepherd, dog) = (saying("low low low"), saying("w w w"))
+  scenarios.run(main, autostart: false, () => {
+    plain = run_game(shepherd, dog, options)
+    expect column(plain, 2) == "dog ran w, dog heard low and ran w, dog heard low and ran w"
+    expect run_game(in_pieces("low", padding, sizes), dog, options) == plain
+    expect run_game(shepherd, in_pieces("w", padding, sizes), options) == plain
+  })
+}
+
 type Plans = List<Plan> where it.size <= 12
 type Allowance = Int where 0 <= it <= 12
 

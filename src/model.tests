@@ -19,6 +19,8 @@ pub type Manner =
   | prompt
   | just_in_time
   | chatty
+  | plans_aloud
+  | trails_off
   | slow
   | stalled
   | wrong_word
@@ -43,6 +45,8 @@ fn Manner.steps(self, turn: Int, word: Str, lag: Duration) -> List<ScriptStep> {
     :prompt => [reply]
     :just_in_time => [:sleep(19s + lag), reply]
     :chatty => [:stdout("hmm\n{turn}"), :sleep(1s + lag), :stdout(" {word}\n")]
+    :plans_aloud => [reply, :stdout("plan: "), :sleep(1s + lag), :stdout("{turn + 1} {word}\n")]
+    :trails_off => [reply, :stdout("hmm")]
     :slow => [:sleep(90s + lag), reply]
     :stalled => [:sleep(270s + lag), reply]
     :wrong_word => [:stdout("{turn} woof\n")]
@@ -73,8 +77,11 @@ fn Timeline.begin_turn(edit self, start: Duration, steps: [ScriptStep]) {
 }
 
 fn Timeline.end_turn(edit self, end: Duration) {
-  @answered.push(@reply_by(end) is not none)
+  is_answered = @reply_by(end) is not none
+  half = @half_line_at(end)
+  @answered.push(is_answered)
   @prints.retain(((at, _)) => at > end)
+  if is_answered { @prints.insert(0, (end, half)) }
 }
 
 fn Timeline.text_by(self, time: Duration) -> Text {
@@ -86,6 +93,8 @@ fn Timeline.lines_by(self, time: Duration) -> List<Text> {
   _ = lines.pop()
   lines
 }
+
+fn Timeline.half_line_at(self, time: Duration) -> Text { @text_by(time).split('\n').last() else "" }
 
 fn number_of(line: Str) -> Int? { line.trim().cut(' ').0.to_int() }
 
@@ -120,9 +129,8 @@ fn Timeline.loss(self, word: Str, deadline: Duration, end: Duration) -> Text? {
       return "lost the turn (answered turn {line.cut(' ').0})"
     }
 
-    if @text_by(end).split('\n').last() is some(half) and not half.is_empty() {
-      return "lost the turn (no line end after \"{half}\")"
-    }
+    half = @half_line_at(end)
+    if not half.is_empty() { return "lost the turn (no line end after \"{half}\")" }
   }
 
   "lost the turn (too slow)"
