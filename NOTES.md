@@ -1,9 +1,9 @@
 # Notes
 
 ## Open questions
-- **Should a scorecard hide even a crashed program's last messages?** The ticket for `--games` leaves
-  out the programs' messages, but doesn't name rule 8, so that's kept. A program that ends by itself
-  has its last messages shown on standard error. The scorecard is the same either way.
+- **Does rule 13 cover a debugging line that begins with the next turn's number?** A line is judged in
+  the turn when its line end comes, so `2 sheep near`, printed after the reply to turn 1, is ignored
+  if it ends in turn 1 and is the reply if it ends in turn 2. That's kept, as README.md warns of it.
 
 ## Rules that must always hold
 1. The dog is told only what's near it and the whistles that have reached it.
@@ -13,7 +13,7 @@
 4. The same seed, options and moves always give the same sheep, gates and score, in later versions too.
 5. A slow or garbled reply loses one turn, and is never applied to the next. A slow reply that comes
    within the grace loses only its own turn, whatever was printed before it, unless that program's
-   last three turns were unanswered. README.md gives this rule's two limits.
+   last three turns were unanswered. README.md gives this rule's limits.
 6. No sheep is lost or counted twice, and no two animals share a square.
 7. The replay shows what was really whistled, heard and done.
 8. What a program last wrote to standard error before it ended is always shown, except that Ctrl-C or
@@ -24,6 +24,8 @@
 10. A gate scores at most once, only in its order, and never in a turn after the first sheep was penned.
 11. Each game on a scorecard scores just what it would if played alone with that seed and the same replies.
 12. A scorecard's total is exactly the sum of the scores above it.
+13. If every turn is answered, it makes no difference how a program's lines are split into writes, so
+    long as each reply ends in time.
 
 ## Other rules
 - A whistle's delay is fixed by where the dog was when it was blown. Two can arrive in one turn.
@@ -38,7 +40,6 @@
 - Without gates, the replay doesn't mention them.
 - Replies keep the turn's number. A turn's reply is the first line in its time that begins with its
   number, whatever was meant. Case and extra spaces don't matter, and over 80 bytes is garbled.
-- Half a line is dropped when the next turn starts, and what follows it is read as a new line.
 - Other lines are ignored. If several could explain a lost turn, the replay gives the first. It
   quotes at most 81 bytes of a line, or of half of one.
 - Without `--fast`, each turn takes its full time, and a pause for the shepherd takes the whole

@@ -165,6 +165,11 @@ later turns too.
 Only the number says which turn a line is for. One that comes in a turn's time with that turn's
 number is its reply, whatever was meant, even a debugging print or a late reply numbered too high.
 
+A line can be written in pieces, and is judged whole, in the turn when its line end comes. Half a line
+is only dropped when a turn ends unanswered for that program. That has two limits: text with no line
+end spoils the reply that follows it, as in `garbled: "thinking2 stay"`, and after an unanswered turn
+the rest of a line is read as a new one.
+
 For an unanswered turn, the replay gives the first of these reasons that applies:
 
 | `lost the turn` | |
@@ -242,6 +247,7 @@ Only tested:
 - When the game pauses, and that a slow or garbled reply loses only its own turn, within the limits
   above. Generated games are compared with a plain model, in src/model.tests, for each turn's line
   in the replay, all that both programs are sent, and how long the game takes.
+- That it makes no difference how a program's lines are split into writes.
 - Which messages are shown beside a scorecard.
 - That a program loses no turn when it's the referee that's held up, as by Ctrl-Z.
 - Bunching, the timing, the exit codes, the sandbox, and that no program is left running.

@@ -112,7 +112,7 @@ pub fn Players.ask(edit self, turn: Int, shepherd_view: Str, dog_view: DogView, 
   // What's left in the inboxes is for this turn.
   claim @shepherd.inbox.turn == turn and @dog.inbox.turn == turn
 
-  for role in Role.all { @of(role).inbox = Inbox(turn) }
+  for role in Role.all { @of(role).inbox.begin_turn(turn) }
 
   // A send only fails if the program has closed its input, and it then has no view to reply to.
   _ = @running.send(:dog, dog_view.message())

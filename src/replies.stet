@@ -27,8 +27,16 @@ pub type Answer<T> = given(T) | lost(Loss)
 
 pub type Loss = garbled(line: Text) | answered_earlier(turn: Int) | no_line_end(after: Text) | slow
 
-// Each turn gets a new Inbox, so nothing is left over from the last, not even half a line.
 pub fn Inbox.new(turn: Int) -> Inbox { Inbox { turn } }
+
+// Only half a line can be left over from the last turn. If that turn was unanswered, the half may
+// be a reply with no line end, so it's dropped before it can spoil the next one too.
+pub fn Inbox.begin_turn(edit self, turn: Int) {
+  claim @turn == turn and @is_open and not @has_reply and @reply is none
+
+  unfinished = if @has_reply { @unfinished } else { [] }
+  self = Inbox { turn, unfinished }
+}
 
 // Marks the end of the turn's time.
 pub fn Inbox.close(edit self) {
