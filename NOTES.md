@@ -48,6 +48,7 @@
 - A program that ends stops the game at the first turn that it doesn't answer, and the score stands.
 - Reading the winners' code is enough against the cheats that the sandbox doesn't stop.
 - A sandboxed program gets none of the user's variables, and a PATH of just the system's folders.
+- If the user's own limit on memory is under 1 GB, a sandboxed program gets that.
 - When the game or the referee ends, both programs are killed, with anything that they started.
   The game doesn't wait for more messages, and those already written count as its last turn's.
 - With `--games`, a program's last messages are those of the last two turns in which it wrote any,

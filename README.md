@@ -190,6 +190,12 @@ Each program runs in a sandbox. It can read its own file and the system's progra
 but it can't write files, open sockets, send signals or start other programs. For a language that
 needs more, use `--no-sandbox`, but only with programs that you trust.
 
+A sandboxed program may have **1 GB of memory** (1,024 MB), and can't raise that. Asking for more
+fails, and if the program then ends, that's an ordinary crash. Memory counts once it's asked for, even
+if it's never used, so a build with `-fsanitize=address` won't start, and on a very large machine Java
+may need `-Xms64m`. The main stack and shared memory aren't counted, so this stops an accident and not
+a cheat. With `--no-sandbox` there's no limit.
+
 The sandbox doesn't stop every cheat, so read the winners' code. A pair could still signal by locking
 a system file, by watching a file's size (even the replay's), by losing turns on purpose, or by
 delaying the next turn with a flood of prints or other load. A dog that guessed the seed could also
@@ -250,6 +256,7 @@ Only tested:
 - That it makes no difference how a program's lines are split into writes.
 - Which messages are shown beside a scorecard.
 - That a program loses no turn when it's the referee that's held up, as by Ctrl-Z.
-- Bunching, the timing, the exit codes, the sandbox, and that no program is left running.
+- Bunching, the timing, the exit codes, the sandbox and its limit on memory, and that no program is
+  left running.
 
 The tests in src/ use simulated time, and the scripts in test/ use real processes.

@@ -7,9 +7,12 @@ import error
 import exec { Exec }
 import io
 import system
+import unix { Process, ProcessControl }
 
 // Node won't start unless it can read this.
 const openssl_config = "/etc/ssl/openssl.cnf"
+
+const max_memory_bytes = 1 << 30
 
 pub fn start(program: Path, is_sandboxed: Bool) -> exec.Child {
   check_runnable(program)
@@ -38,14 +41,32 @@ pub fn start(program: Path, is_sandboxed: Bool) -> exec.Child {
 
 // Turns this process into the program. It only returns if it can't, and then says why.
 pub fn become_sandboxed(program: Path) -> error.Error {
+  // No program is run without its limit on memory.
+  claim before exec.replace_sandboxed(_, _, _) { ProcessControl.set_resource_limit returned :done }
+
   name = file_name(program)
 
   // An interpreter that's under someone's home can't be read in the sandbox, so PATH leaves it out.
   system_path = exec.EnvVar { name: "PATH", value: "/usr/local/bin:/usr/bin:/bin" }
   options = exec.Start { settings: [exec.unset("*"), system_path, unbuffered_python()] }
   sandbox = exec.Sandbox { readable: :only([name, openssl_config]) }
+  limit_memory() catch cause {
+    return cannot_run(program, "its memory can't be limited: {cause}")
+  }
+
   cause = exec.replace_sandboxed(exec.any_program(name), options, sandbox)
   if cause is :unsupported { no_landlock() } else { cannot_run(program, "{cause}") }
+}
+
+// This limits the memory that can be written, and not the addresses, of which Go and Node set aside
+// far more than they use. If the user's own limit is lower, that stays.
+fn limit_memory() {
+  (soft, hard) = match Process.resource_limit(:heap) {
+    :ok(soft, hard) => (min(soft, max_memory_bytes), min(hard, max_memory_bytes))
+    :failed(cause) => fail cause
+  }
+
+  if ProcessControl.set_resource_limit(:heap, soft, hard) is :failed(cause) { fail cause }
 }
 
 // This only prepares a sandbox for a later `exec.replace`, which the referee itself never calls.
