@@ -929,6 +929,37 @@ test "a game that a program ends is on the scorecard, and the rest are still pla
   }
 }
 
+test "a scorecard counts lost turns, but not the one in which the game stops" {
+  dog = Script { steps: copy saying("oops stay stay").steps[..5], code: 3 }
+  expect play_with(saying("oops oops oops"), dog, "--seed 20 --games 1").result == CommandResult {
+    exit_code: 1,
+    stdout: """
+      Seed 20: penned 0 of 6 sheep, scored 0.
+      Lost turns: shepherd 2, dog 1.
+      The game stopped on turn 3, because the dog exited with code 3.
+      Total for 1 game: 0
+
+      """,
+  }
+}
+
+test "each game on a scorecard has its own count of lost turns, and no line if there were none" {
+  scenarios.run(main, autostart: false, () => {
+    install("shepherd", prompt("quiet"))
+    install("dog", prompt("stay"))
+    Exec.register_once("/proc/self/exe", slow_on(2, 300ms, "stay"), ["sandbox", "./dog"])
+    expect run_command("play shepherd dog --seed 20 --turns 3 --games 2") == CommandResult {
+      stdout: """
+        Seed 20: penned 0 of 6 sheep, scored 0.
+        Lost turns: shepherd 0, dog 1.
+        Seed 21: penned 0 of 6 sheep, scored 0.
+        Total for 2 games: 0
+
+        """,
+    }
+  })
+}
+
 test "a stopped game's score counts, and the exit code is 1 even if the last game is finished" {
   scenarios.run(main, autostart: false, () => {
     install("shepherd", repeating(seed_20_gates, 1))

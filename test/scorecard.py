@@ -16,8 +16,8 @@ def install_examples(before_reply=""):
         install(name, text.replace("print(turn, ", f"{before_reply}print(turn, "))
 
 
-def run(options, **how):
-    command = [REFEREE, "play", "shepherd", "dog", "--fast", "--time", "30s", *options.split()]
+def run(options, time="30s", **how):
+    command = [REFEREE, "play", "shepherd", "dog", "--fast", "--time", time, *options.split()]
     how = {"stdout": subprocess.PIPE, "stderr": subprocess.PIPE, **how}
     return subprocess.run(command, text=True, timeout=120, **how)
 
@@ -74,6 +74,20 @@ with open("dog", "a") as dog:
 for _ in range(3):
     card = play("--seed 20 --games 10 --gates 2")
     expect((len(card), card[-1]), (11, "Total for 10 games: 13340"))
+install_examples()
+
+# Slow replies are counted. The times are five times the usual, so that a busy machine adds none.
+install("dog", Path("dog").read_text().replace(
+    "print(turn, ", "import time; time.sleep(1.5 if 30 <= int(turn) <= 32 else 0); print(turn, "))
+expect(play("--seed 20 --games 3", time="1s"), [
+    "Seed 20: penned 6 of 6 sheep, scored 664.",
+    "Lost turns: shepherd 0, dog 3.",
+    "Seed 21: penned 5 of 6 sheep, scored 500.",
+    "Lost turns: shepherd 0, dog 3.",
+    "Seed 22: penned 5 of 6 sheep, scored 500.",
+    "Lost turns: shepherd 0, dog 3.",
+    "Total for 3 games: 1664",
+])
 install_examples()
 
 # README.md's scorecard is what its command prints.
