@@ -846,6 +846,13 @@ fn check_against_model(setup: Setup, plans: [Plan], is_fast: Bool) {
     expect Clock.monotonic() - began == expected.time
     expect Exec.stdin_of(0) == expected.to_shepherd
     expect Exec.stdin_of(1) == expected.to_dog
+
+    // A scorecard counts just the turns that this replay calls lost.
+    lost = (lost_turns(result, 1).size, lost_turns(result, 2).size)
+    count = if lost == (0, 0) { "" } else { "Lost turns: shepherd {lost.0}, dog {lost.1}.\n" }
+    card = run_command("play shepherd dog --games 1 {options}")
+    expect card.exit_code == 0
+    expect card.stdout.cut('\n').1 == "{count}Total for 1 game: {expected.score}\n"
   })
 }
 
