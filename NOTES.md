@@ -26,6 +26,7 @@
 12. A scorecard's total is exactly the sum of the scores above it.
 13. If every turn is answered, it makes no difference how a program's lines are split into writes, so
     long as each reply ends in time.
+14. A scorecard counts exactly the lost turns that the game's replay would show.
 
 ## Other rules
 - A whistle's delay is fixed by where the dog was when it was blown. Two can arrive in one turn.

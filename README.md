@@ -50,6 +50,10 @@ A line is printed as each game finishes, and then the total:
 To see a game's replay, play its seed alone: here, `--seed 21 --gates 2` with no `--games`. It's the
 same game, so long as the programs give the same replies.
 
+If either program lost a turn, that game's line is followed by one like `Lost turns: shepherd 0, dog 3.`
+It counts the turns that the replay would call lost, for any reason, so not the one in which a game
+stops. If a program that's usually prompt has some, the machine may have been busy.
+
 If a program ends during a game, that score stands, a `The game stopped` line follows, and the other
 games are still played. The exit code is then 1. If a game can't start or the scorecard can't be
 written, the referee stops there with no total, and with exit code 2 or 3. The last seed can't be
@@ -226,10 +230,11 @@ Proved:
   is as likely, and that adding a gate moves no other, are only tested.
 - **The score** is worked out as the rules say. With the same options, more sheep always beat fewer
   if as many gates were passed, and passing more gates never scores less.
-- **A scorecard's** lines each end with a game's score. The total is exactly their sum, and only
+- **A scorecard's** line for a game ends with its score. The total is exactly their sum, and only
   comes once every game has its line. Each game has as many sheep, gates, turns and whistles, and as
-  much time, as it would alone. With `--seed`, each has the next seed. That a random seed is followed
-  by the next ones, and that a game goes just as it does alone, are only tested.
+  much time, as it would alone. With `--seed`, each has the next seed. The turns that are counted as
+  lost are just those that the replay's record has as lost. That a random seed is followed by the
+  next ones, that a game goes just as it does alone, and that its count is printed, are only tested.
 - **The replay's record** of a turn has the real replies, the whistles blown and heard, whether the
   dog was blocked, the number penned, and the gates passed and missed. Working out why a turn was
   lost is only tested.

@@ -113,7 +113,7 @@ fn play(shepherd: Path, dog: Path, options: Options) -> u8 {
 
     if not verdict.quits.is_empty() { are_all_finished = false }
     if report is :scorecard {
-      io.write_stdout(card.record(verdict.game) + verdict.quits) catch e {
+      io.write_stdout(card.record(verdict.game) + verdict.lost.line() + verdict.quits) catch e {
         return report_lost_output(e)
       }
     }

@@ -6,13 +6,14 @@ import ./maps
 import ./players { Players, Role, Timing }
 import ./replay
 import ./replies { Inbox }
+import ./scorecard { LostTurns }
 import ./views
 
 // How a game is shown. For a scorecard, it's played with no replay.
 pub type Report = replay(shows_maps: Bool) | scorecard
 
-// The game as it ended, and a line for each program that cut it short.
-pub data Verdict { game: Game, quits: Text }
+// The game as it ended, the turns lost in it, and a line for each program that cut it short.
+pub data Verdict { game: Game, lost: LostTurns, quits: Text }
 
 pub fn run(setup: Setup, edit players: Players, timing: Timing, report: Report) -> Verdict {
   // The programs are asked once for each turn, with the views of the game as it stands then.
@@ -40,10 +41,14 @@ pub fn run(setup: Setup, edit players: Players, timing: Timing, report: Report) 
   // The game that's returned is the one that was asked for.
   claim if succeeds { result.game.setup == setup }
 
-  var game = Game(setup), quits = ""
+  // The turns that are counted as lost are just those that were played, and recorded, as lost.
+  claim if succeeds { is_count_of_losses(result.lost) }
+
+  var game = Game(setup), lost = LostTurns {}, quits = ""
   print_frame(replay.opening(setup), game, report)
   while not game.is_over() {
     invariant game.turns_played == Players.ask.calls.size
+    invariant is_count_of_losses(lost)
 
     players.ask(game.turn(), views.for_shepherd(game), views.for_dog(game), timing)
     quits = describe_quits(players, game.turn())
@@ -57,12 +62,19 @@ pub fn run(setup: Setup, edit players: Players, timing: Timing, report: Report) 
       players.shepherd.inbox.shepherd_answer(),
       players.dog.inbox.dog_answer(),
     )
+    if entry.shepherd is :lost(_) { lost.shepherd += 1 }
+    if entry.dog is :lost(_) { lost.dog += 1 }
     if game.is_over() { dismiss(edit players, report) } else { print_chatter(edit players, report) }
     print_frame(entry.line(), game, report)
   }
 
   if report is :replay(_) { io.write_stdout(quits + replay.closing(game)) }
-  Verdict { game, quits }
+  Verdict { game, lost, quits }
+}
+
+spec fn is_count_of_losses(lost: LostTurns) -> Bool {
+  lost.shepherd == replay.play_turn.calls.count(call => call.result?.shepherd is :lost(_))
+    and lost.dog == replay.play_turn.calls.count(call => call.result?.dog is :lost(_))
 }
 
 fn print_frame(line: Str, game: Game, report: Report) {

@@ -9,8 +9,8 @@ import ./whistles { Blown, Whistle }
 pub type Entry {
   turn: Int,
   heard: List<Whistle>,
-  shepherd: Answer<Whistle?>,
-  dog: Answer<Move>,
+  pub readonly shepherd: Answer<Whistle?>,
+  pub readonly dog: Answer<Move>,
   outcome: Outcome,
   penned: Size,
 }

@@ -25,6 +25,14 @@ pub fn Scorecard.record(edit self, game: Game) -> Text {
   "Seed {game.setup.seed}: {gates}{sheep}, scored {score}.\n"
 }
 
+// How many turns each program lost in one game.
+pub data LostTurns { shepherd: Int = 0, dog: Int = 0 }
+
+// This follows the game's own line, and is empty if no turn was lost.
+pub fn LostTurns.line(self) -> Text {
+  if @shepherd == 0 and @dog == 0 { "" } else { "Lost turns: shepherd {@shepherd}, dog {@dog}.\n" }
+}
+
 // With enough spare turns and whistles, this is too large for an Int.
 fn Scorecard.total(self) -> i128 {
   claim never panics
