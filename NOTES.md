@@ -27,6 +27,8 @@
 13. If every turn is answered, it makes no difference how a program's lines are split into writes, so
     long as each reply ends in time.
 14. A scorecard counts exactly the lost turns that the game's replay would show.
+15. Once a program has started, nothing that it prints or exits with gets it refused. No program is run
+    outside the sandbox to find out whether it can start.
 
 ## Other rules
 - A whistle's delay is fixed by where the dog was when it was blown. Two can arrive in one turn.
@@ -49,6 +51,8 @@
 - A program that ends stops the game at the first turn that it doesn't answer, and the score stands.
 - Reading the winners' code is enough against the cheats that the sandbox doesn't stop.
 - A sandboxed program gets none of the user's variables, and a PATH of just the system's folders.
+- In the sandbox, a program for another processor is refused even if Linux has an emulator for it.
+- `sheepdog sandbox` refuses the same programs as a game does.
 - If the user's own limit on memory is under 1 GB, a sandboxed program gets that.
 - When the game or the referee ends, both programs are killed, with anything that they started.
   The game doesn't wait for more messages, and those already written count as its last turn's.

@@ -29,8 +29,22 @@ that none of them has seen. [Gates](#gates) are what make a pair need its code, 
 [ten games](#several-games) even out the luck. They take up to about ten minutes, plus any pauses.
 
 The exit code is 0 for a finished game, 1 if a program ended during it, 2 if it couldn't start, and
-3 if the replay couldn't be written. A program counts as ending on turn 1 if `env` can't find its
-interpreter, or if that's somewhere the sandbox can't read, such as your home folder.
+3 if the replay couldn't be written.
+
+A program that Linux can't start is refused, with exit code 2 and no score. That includes one that's
+compiled for another processor, cut short, not linked, or missing its loader. Once a program has
+started, nothing that it prints or exits with gets it refused.
+
+In the sandbox, the referee has to tell this from the start of the program's own file, and from whether
+the interpreter or loader that it names is there. So a program still counts as ending on turn 1 if:
+- `env` can't find its interpreter.
+- Its interpreter or loader is damaged, or is somewhere the sandbox can't read, such as your home folder.
+- Its file is still open for writing.
+- It's a 32-bit program for this family of processors, which the sandbox doesn't let play.
+- Linux starts it and it fails at once, as when a library is missing, or it's cut short past its
+  headers. That's so with `--no-sandbox` too.
+
+Compiled programs are only checked on x86 and Arm machines.
 
 ## Several games
 
@@ -259,6 +273,7 @@ Only tested:
   above. Generated games are compared with a plain model, in src/model.tests, for each turn's line
   in the replay, all that both programs are sent, and how long the game takes.
 - That it makes no difference how a program's lines are split into writes.
+- Which programs are refused. Scripts, and damaged compiled programs, are compared with what Linux starts.
 - Which messages are shown beside a scorecard.
 - That a program loses no turn when it's the referee that's held up, as by Ctrl-Z.
 - Bunching, the timing, the exit codes, the sandbox and its limit on memory, and that no program is

@@ -8,6 +8,7 @@ import exec { Exec }
 import io
 import system
 import unix { Process, ProcessControl }
+import ./compiled { Processor }
 
 // Node won't start unless it can read this.
 const openssl_config = "/etc/ssl/openssl.cnf"
@@ -15,7 +16,7 @@ const openssl_config = "/etc/ssl/openssl.cnf"
 const max_memory_bytes = 1 << 30
 
 pub fn start(program: Path, is_sandboxed: Bool) -> exec.Child {
-  check_runnable(program)
+  check_runnable(program, is_sandboxed)
   if is_sandboxed { check_sandbox() }
   name = file_name(program)
   command = if is_sandboxed {
@@ -44,6 +45,7 @@ pub fn become_sandboxed(program: Path) -> error.Error {
   // No program is run without its limit on memory.
   claim before exec.replace_sandboxed(_, _, _) { ProcessControl.set_resource_limit returned :done }
 
+  check_runnable(program, true) catch e { return e }
   name = file_name(program)
 
   // An interpreter that's under someone's home can't be read in the sandbox, so PATH leaves it out.
@@ -82,15 +84,36 @@ fn no_landlock() -> error.Error {
 fn unbuffered_python() -> exec.EnvVar { exec.EnvVar { name: "PYTHONUNBUFFERED", value: "1" } }
 
 // Explains a beginner's usual mistakes, which all look alike once the sandbox has been entered.
-fn check_runnable(program: Path) {
+fn check_runnable(program: Path, is_sandboxed: Bool) {
   head = read_head(program) catch e { fail cannot_run(program, "{e.reason}") }
-  if not head.starts_with("\u{7f}ELF") { check_interpreter(program, head) }
+  is_compiled = head.starts_with("\u{7f}ELF")
+  if not is_compiled { check_interpreter(program, head) }
 
   exec.check_exists(exec.any_program(file_name(program))) catch cause {
     fail cannot_run(
       program,
       if cause is :denied { "it isn't executable, so try chmod +x" } else { "{cause}" },
     )
+  }
+
+  // With no sandbox, Linux gives its own answer, and it may have an emulator for other processors.
+  if is_compiled and is_sandboxed { check_compiled(program) }
+}
+
+fn check_compiled(program: Path) {
+  :ok(machine) = Process.uname(:machine) else return
+  host = Processor.from_name(machine) else return
+  loader = compiled.check(io.open(program), host) catch e {
+    fail match e {
+      compiled.Flaw(flaw) => cannot_run(program, flaw.message)
+      io.Error(cause) => cannot_run(program, "{cause.reason}")
+    }
+  }
+
+  if loader is some(name) {
+    exec.check_exists(exec.any_program(without_search(name))) catch _ {
+      fail cannot_run(program, "its loader is {name}, which can't be run")
+    }
   }
 }
 
