@@ -21,8 +21,8 @@ def player(name, each_turn):
                   + textwrap.indent(textwrap.dedent(each_turn), "    "))
 
 
-def command(options):
-    return [REFEREE, "play", "shepherd", "dog", "--seed", "1", "--no-maps", *options.split()]
+def command(options, seed=1):
+    return [REFEREE, "play", "shepherd", "dog", "--seed", str(seed), "--no-maps", *options.split()]
 
 
 def play(options, exit_code=0):

@@ -104,3 +104,17 @@ for label, contents in files.items():
 install_with_partner("dog", COMPILED[:100])
 result = subprocess.run([REFEREE, "sandbox", "dog"], capture_output=True, text=True)
 expect((result.returncode, result.stderr), (2, "sheepdog: can't run dog: it's cut short or damaged\n"))
+
+# A script with Windows line endings gets advice, unless its first line has a Unix one.
+EXAMPLES = Path(__file__).resolve().parent.parent / "examples"
+for name in "shepherd", "dog":
+    for mode in "", "--no-sandbox":
+        for each in "shepherd", "dog":
+            install(each, (EXAMPLES / f"{each}.py").read_text())
+        windows = Path(name).read_bytes().replace(b"\n", b"\r\n")
+        Path(name).write_bytes(windows)
+        expect_refusal(name, "it has Windows line endings, so save it with Unix ones", mode)
+
+        Path(name).write_bytes(windows.replace(b"\r\n", b"\n", 1))
+        result = subprocess.run(command(f"{OPTIONS} {mode}", seed=20), capture_output=True, text=True)
+        expect((result.returncode, result.stdout.splitlines()[-1]), (0, "Score: 731"))
