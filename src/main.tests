@@ -600,6 +600,53 @@ test "an option that's out of range is refused before anything runs" {
   })
 }
 
+// What the referee says of a dog whose file holds these bytes.
+fn complaint_about(contents: [u8]) -> Text {
+  var complaint = ""
+  options = each("", "--no-sandbox")
+  scenarios.run(main, autostart: false, () => {
+    install("shepherd", Script {})
+    install("dog", Script {})
+    write_file("dog", contents)
+    result = run_command("play shepherd dog {options}")
+    expect if result.stderr.is_empty() {
+      result.exit_code == 1
+    } else {
+      result.exit_code == 2 and result.stdout.is_empty()
+    }
+
+    complaint = result.stderr
+  })
+
+  complaint
+}
+
+const windows_advice =
+  "sheepdog: can't run dog: it has Windows line endings, so save it with Unix ones\n"
+
+test "a script is refused if its first line has a Windows ending, whatever else is on that line" (
+  words: List<u8>,
+  is_long: Bool,
+  is_windows: Bool,
+) {
+  padding = " ".repeat(if is_long { 70_000 } else { 1 })
+  ending = if is_windows { "\r\n" } else { " \n" }
+  script = concat(["#!/bin/sh{padding}", words.filter(byte => byte != '\n'), ending, "exit\r\n"])
+  expect complaint_about(script) == if is_windows { windows_advice } else { "" }
+}
+
+test "so is one with no #! line, but a program that's compiled for Windows isn't a script" {
+  (contents, complaint) = each(
+    ("print('hello')\r\n", windows_advice),
+    ("\u{feff}#!/bin/sh\r\n", windows_advice),
+    (
+      "MZ\u{0}This program cannot be run in DOS mode.\r\r\n",
+      "sheepdog: can't run dog: it needs a first line such as #!/usr/bin/env python3\n",
+    ),
+  )
+  expect complaint_about(contents) == complaint
+}
+
 // What a whole run printed, and all that each program was sent.
 data Played { result: CommandResult, to_shepherd: Text, to_dog: Text }
 

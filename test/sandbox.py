@@ -92,7 +92,8 @@ expect_refusal("no such file or folder")
 install("dog", "#!/no/such/interpreter\n")
 expect_refusal("its first line names /no/such/interpreter, which can't be run")
 
-# A script is refused just when Linux itself wouldn't start it, with or without the sandbox.
+# A script is refused just when Linux itself wouldn't start it or its first line has a Windows
+# ending, with or without the sandbox.
 for start, name, end in itertools.product(
     ["#!", "#! \t"],
     ["/bin/sh", "/no/such", "sh", "/bin", "/etc/passwd", ""],
@@ -101,7 +102,7 @@ for start, name, end in itertools.product(
     install("dog", start + name + end)
     try:
         subprocess.run("./dog", capture_output=True)
-        exit_code = 1  # It starts, and ends without a reply.
+        exit_code = 2 if end.endswith("\r\n") else 1  # If it starts, it ends without a reply.
     except OSError:
         exit_code = 2
     for mode in ["", "--no-sandbox"]:
