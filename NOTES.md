@@ -52,6 +52,7 @@
 - Reading the winners' code is enough against the cheats that the sandbox doesn't stop.
 - A sandboxed program gets none of the user's variables, and a PATH of just the system's folders.
 - In the sandbox, a program for another processor is refused even if Linux has an emulator for it.
+- A text file whose first line has a Windows ending gets that advice even if it has no `#!`.
 - `sheepdog sandbox` refuses the same programs as a game does.
 - If the user's own limit on memory is under 1 GB, a sandboxed program gets that.
 - When the game or the referee ends, both programs are killed, with anything that they started.

@@ -151,7 +151,9 @@ whole course in 75 of those games with one gate, 37 with two, and 20 with three.
 ## Writing a program
 
 A program is one executable file (`chmod +x`): a script that begins with a `#!` line, or a compiled
-program. It keeps running for the whole game. In each turn it reads a view, up to the line `end`,
+program. Save a script with Unix line endings, as it's refused if its first line has a Windows one.
+
+It keeps running for the whole game. In each turn it reads a view, up to the line `end`,
 and prints one line: **the turn's number and one word**. Flush it, unless you're using Python.
 
     The shepherd reads                        The dog reads

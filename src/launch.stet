@@ -87,7 +87,10 @@ fn unbuffered_python() -> exec.EnvVar { exec.EnvVar { name: "PYTHONUNBUFFERED", 
 fn check_runnable(program: Path, is_sandboxed: Bool) {
   head = read_head(program) catch e { fail cannot_run(program, "{e.reason}") }
   is_compiled = head.starts_with("\u{7f}ELF")
-  if not is_compiled { check_interpreter(program, head) }
+  if not is_compiled {
+    check_line_ending(program, head)
+    check_interpreter(program, head)
+  }
 
   exec.check_exists(exec.any_program(file_name(program))) catch cause {
     fail cannot_run(
@@ -125,13 +128,23 @@ fn read_head(program: Path) -> List<u8> {
   head
 }
 
+// A file that isn't text, such as a Windows .exe, has no lines. A script's may go on past its head.
+fn check_line_ending(program: Path, head: [u8]) {
+  if head.has(0) and not head.starts_with("#!") { return }
+  first_line = read_first_line(program) catch e { fail cannot_run(program, "{e.reason}") }
+  if first_line.ends_with("\r") {
+    fail cannot_run(program, "it has Windows line endings, so save it with Unix ones")
+  }
+}
+
+fn read_first_line(program: Path) -> List<u8> {
+  var reader = io.reader(program)
+  reader.read_until('\n') else []
+}
+
 fn check_interpreter(program: Path, head: [u8]) {
   name = interpreter_of(head)
     else fail cannot_run(program, "it needs a first line such as #!/usr/bin/env python3")
-  if name.ends_with("\r") {
-    fail cannot_run(program, "it has Windows line endings, so save it with Unix ones")
-  }
-
   exec.check_exists(exec.any_program(without_search(name))) catch _ {
     fail cannot_run(program, "its first line names {name}, which can't be run")
   }
