@@ -202,9 +202,9 @@ For an unanswered turn, the replay gives the first of these reasons that applies
 A reply with the right number is `too slow` if it comes in the pause, and `garbled` if it comes in
 time with a wrong word.
 
-To debug, print to standard error, which is shown after each turn of a replay. Of more than 8,192
-bytes in a turn, you see the first 4,096 and the last 4,096, so the reason for a crash isn't lost. If
-you stop the referee with Ctrl-C, the unfinished turn's messages aren't shown.
+To debug, print to standard error, which is shown just above that turn's line in a replay. Of more
+than 8,192 bytes in a turn, you see the first 4,096 and the last 4,096, so the reason for a crash isn't
+lost. If you stop the referee with Ctrl-C, the unfinished turn's messages aren't shown.
 
 Each program runs in a sandbox. It can read its own file and the system's programs and libraries,
 but it can't write files, open sockets, send signals or start other programs. For a language that
@@ -217,9 +217,9 @@ may need `-Xms64m`. The main stack and shared memory aren't counted, so this sto
 a cheat. With `--no-sandbox` there's no limit.
 
 The sandbox doesn't stop every cheat, so read the winners' code. A pair could still signal by locking
-a system file, by watching a file's size (even the replay's), by losing turns on purpose, or by
-delaying the next turn with a flood of prints or other load. A dog that guessed the seed could also
-work out where the gates are.
+a system file, by watching a file's size (even the replay's), by losing turns on purpose, by
+reading the other's processor time or the processors that it may use, or by delaying the next turn with
+a flood of prints or other load. A dog that guessed the seed could also work out where the gates are.
 
 ## What's proved, and what's tested
 
@@ -277,7 +277,8 @@ Only tested:
 - That it makes no difference how a program's lines are split into writes.
 - Which programs are refused. Scripts, and damaged compiled programs, are compared with what Linux starts.
 - Which messages are shown beside a scorecard.
-- That a program loses no turn when it's the referee that's held up, as by Ctrl-Z.
+- That a program loses no turn when it's the referee that's held up, as by Ctrl-Z. One that
+  prints more than its pipe holds, 64 KB, in that turn can still lose it.
 - Bunching, the timing, the exit codes, the sandbox and its limit on memory, and that no program is
   left running.
 
