@@ -12,6 +12,9 @@ import ./whistles { Whistle }
 
 with scenarios
 
+// Only this file can name `main`, so the tests in end_to_end/ reach it through this.
+pub fn on_simulated_machine(scene: fn()) { scenarios.run(main, autostart: false, scene) }
+
 // A program that takes one list of steps after each view, and then reads until it's stopped.
 fn program(turns: [List<ScriptStep>]) -> Script {
   var steps = List<ScriptStep>()
@@ -62,27 +65,6 @@ fn with_long_game(
 // One column of the replay, with a comma between turns.
 fn column(result: CommandResult, index: Int) -> Text {
   result.stdout.lines().filter_map(line => line.split('|').get(index)?.trim()).join(", ")
-}
-
-test "a short game, and all that the dog is sent in it" {
-  with_game(saying("high low quiet"), saying("s e stay"), "--whistles 1", result => {
-    expect result.exit_code == 0 and result.stderr == ""
-    expect result.stdout == """
-      Seed 1: 6 sheep, 3 turns, 1 whistle.
-      turn 1 | shepherd whistled high, due on turn 2 | dog ran s | 0 penned
-      turn 2 | shepherd had no whistle left for low | dog heard high and ran e | 0 penned
-      turn 3 | shepherd kept quiet | dog stayed | 0 penned
-      Penned 0 of 6 sheep in 3 turns, with 1 whistle.
-      Score: 0
-
-      """
-    expect Exec.stdin_of(1).replace("\n", " ").replace("end ", "end\n") == """
-      turn 1 heard ..===.. ..=H=.. ..===.. ...D... ....... ....... ....... end
-      turn 2 heard high ..=H=.. ..===.. ....... ...D... ....... ....... ....... end
-      turn 3 heard .=H=... .===... ....... ...D... ....... ....... ....... end
-
-      """
-  })
 }
 
 test "a slow reply is never applied to the next turn" {
@@ -491,18 +473,6 @@ test "when a program ends, the score so far stands" {
       Penned 0 of 6 sheep in 1 turn, with 1 whistle.
       Score: 0
       """
-  })
-}
-
-test "the replay's maps are the ones that the shepherd sees" {
-  scenarios.run(main, autostart: false, () => {
-    install("shepherd", saying("quiet quiet quiet"))
-    install("dog", saying("s e w"))
-    printed = run_command("play shepherd dog --seed 1 --turns 3").stdout
-    rows = printed.lines().filter(line => line.starts_with("#"))
-    expect rows.size == 4 * 20
-    expect rows[..3 * 20].join("\n")
-      == Exec.stdin_of(0).lines().filter(line => line.starts_with("#")).join("\n")
   })
 }
 

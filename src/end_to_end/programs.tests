@@ -1,0 +1,62 @@
+// Scripted shepherds and dogs, for the tests in this folder.
+import exec { Script, ScriptStep }
+import ../players { Role }
+
+pub data Pair { shepherd: Script, dog: Script }
+
+pub fn Pair.new(take shepherd: Script, take dog: Script) -> Pair { Pair { shepherd, dog } }
+
+// The program under test has this role, and its partner has the other.
+pub fn pair_with(role: Role, tested: Script, partner: Script) -> Pair {
+  if role is :shepherd { Pair(tested, partner) } else { Pair(partner, tested) }
+}
+
+pub fn partner_of(role: Role) -> Role {
+  if role is :shepherd { :dog } else { :shepherd }
+}
+
+// The reply that does nothing.
+pub fn idle_word(role: Role) -> Text {
+  if role is :shepherd { "quiet" } else { "stay" }
+}
+
+// What a program does after reading one view.
+pub type Turn = List<ScriptStep>
+
+// A program that plays these turns and then exits at once. To have it read another view first, end
+// with an empty turn.
+pub fn quitting(turns: [Turn], code: Int = 0) -> Script {
+  var steps = List<ScriptStep>()
+  for turn in turns {
+    steps.push(:read_until("end\n"))
+    steps.extend(turn)
+  }
+
+  Script { steps, code }
+}
+
+// A program that plays these turns, and is then silent until it's killed.
+pub fn program(turns: [Turn]) -> Script { Script { steps: quitting(turns).steps + [:read_to_end] } }
+
+// A turn for each of these words, in which it's replied at once.
+pub fn replies(words: Str) -> List<Turn> {
+  var turns = List<Turn>()
+  for i, word in words.words().list() { turns.push([:stdout("{i + 1} {word}\n")]) }
+  turns
+}
+
+pub fn saying(words: Str) -> Script { program(replies(words)) }
+
+// A program that gives the same word on every turn, after thinking for each of these times.
+pub fn taking(word: Str, times: [Duration]) -> Script {
+  program(List.filled_by(times.size, i => [:sleep(times[i]), :stdout("{i + 1} {word}\n")]))
+}
+
+// A program that promptly does nothing for this many turns.
+pub fn idle(role: Role, turns: Size) -> Script { taking(idle_word(role), List.filled(turns, 0s)) }
+
+pub fn idle_pair(turns: Size) -> Pair { Pair(idle(:shepherd, turns), idle(:dog, turns)) }
+
+pub fn with_idle_partner(role: Role, tested: Script, turns: Size) -> Pair {
+  pair_with(role, tested, idle(partner_of(role), turns))
+}
