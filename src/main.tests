@@ -5,9 +5,9 @@ import sim
 import tasks
 import server/scenarios { CommandResult, run_command, start_command, write_file }
 import ./course { GateCount }
+import ./end_to_end/harness { too_slow, watch }
 import ./grid { Move }
 import ./model { Plan }
-import ./players { Role }
 import ./whistles { Whistle }
 
 with scenarios
@@ -97,22 +97,6 @@ test "programs that are slow together, by any time up to the grace, each lose ju
     done = if dog_time < 200ms { "ran e" } else { lost }
     expect column(result, 1) == "shepherd kept quiet, shepherd {whistled}, shepherd kept quiet"
     expect column(result, 2) == "dog ran s, dog {done}, dog {heard}ran w"
-  })
-}
-
-test "a program has extra time to start" {
-  dog = program([[:sleep(2s), :stdout("1 s\n")], [:stdout("2 e\n")], [:stdout("3 w\n")]])
-  with_game(saying("quiet quiet quiet"), dog, "", result => {
-    expect column(result, 2) == "dog ran s, dog ran e, dog ran w"
-  })
-}
-
-test "the game stops pausing for a silent program after three turns" {
-  began = Clock.monotonic()
-  with_long_game(4, saying(""), saying("s e w s"), "", result => {
-    expect column(result, 1).count("too slow") == 4
-    expect column(result, 2) == "dog ran s, dog ran e, dog ran w, dog ran s"
-    expect Clock.monotonic() - began < 2s + 3 * 2s + 5 * 200ms
   })
 }
 
@@ -238,120 +222,12 @@ test "a slow reply that's numbered one too high isn't applied to the next turn" 
   })
 }
 
-test "the game pauses only three times for a program that always leaves out the number" {
-  began = Clock.monotonic()
-  dog = program(List.filled_by(5, _ => [:stdout("e\n")]))
-  with_long_game(5, saying("quiet quiet quiet quiet quiet"), dog, "", result => {
-    expect lost_turns(result, 2) == [1, 2, 3, 4, 5]
-    expect Clock.monotonic() - began < 2s + 3 * 2s + 6 * 200ms
-  })
-}
-
-// How long a game takes if the shepherd thinks for this long on turn 2.
-fn game_time(thinking: Duration, options: Str) -> Duration {
-  shepherd =
-    program([[:stdout("1 low\n")], [:sleep(thinking), :stdout("2 low\n")], [:stdout("3 low\n")]])
-  var taken = 0s
-  scenarios.run(main, autostart: false, () => {
-    began = Clock.monotonic()
-    expect run_game(shepherd, saying("s e w"), options).exit_code == 0
-    taken = Clock.monotonic() - began
-  })
-
-  taken
-}
-
-test "the pace of the game doesn't tell the dog how long the shepherd thought" {
-  expect game_time(each(70ms, 190ms), "") == game_time(0s, "")
-}
-
-test "the pause for a slow shepherd is always the whole grace" {
-  expect game_time(each(210ms, 1s, 2100ms), "") == game_time(0s, "") + 2s
-}
-
-test "a fast game never waits out a turn" { expect game_time(70ms, "--fast") < 200ms }
-
-// How long a game of six turns takes, if starting programs and using pipes take no time.
-fn six_turns_time(shepherd: Script, dog: Script, options: Str) -> Duration {
-  sim.set_max_delay(0ms)
-  var taken = 0s
-  scenarios.run(main, autostart: false, () => {
-    began = Clock.monotonic()
-    _ = run_game(shepherd, dog, options, 6)
-    taken = Clock.monotonic() - began
-  })
-
-  taken
-}
-
 // A program that replies at once, except on one turn.
 fn slow_on(turn: Int, time: Duration, word: Str) -> Script {
   taking(word, List.filled_by(6, i => if i + 1 == turn { time } else { 0s }))
 }
 
 fn prompt(word: Str) -> Script { slow_on(1, 0s, word) }
-
-test "every turn takes its full time, and the first takes the grace as well" {
-  (time, grace) = each((200ms, 2s), (100ms, 0s), (1s, 5s))
-  shepherd = slow_on(each(1..7), 70ms, "low")
-  expect six_turns_time(shepherd, prompt("w"), "--time {time} --grace {grace}") == grace + time * 6
-}
-
-test "any pause but a steady game's for the shepherd ends with the slow reply" {
-  expect six_turns_time(prompt("low"), slow_on(4, 900ms, "w"), "") == 2s + 5 * 200ms + 900ms
-  expect six_turns_time(prompt("low"), slow_on(4, 900ms, "w"), "--fast") == 900ms
-  expect six_turns_time(slow_on(4, 900ms, "low"), prompt("w"), "--fast") == 900ms
-}
-
-test "junk and silence count alike toward a program's three pauses" {
-  dog = program([[:stdout("1 w\n")], [:stdout("w\n")]])
-  expect six_turns_time(prompt("low"), dog, "--fast") == 5 * 200ms + 3 * 2s
-}
-
-test "the game doesn't wait for a program that has ended" {
-  dog = Script { steps: [:read_until("end\n")], code: 1 }
-  expect six_turns_time(prompt("low"), dog, "--fast") == 0s
-}
-
-// How a game went for one program, whose right reply is `word`. A loss reads as in "2 (too slow)".
-data Watched { word: Text, pauses: List<Int> = [], losses: List<Text> = [], time: Duration = 0s }
-
-// Plays a program in each role, with and without --fast, beside a prompt partner. `steps` is given
-// a turn's number and the program's right reply to it.
-fn watch(turns: Int, steps: fn(Int, ScriptStep) -> List<ScriptStep>) -> Watched {
-  sim.set_max_delay(0ms)
-  (role, word, partner, partner_word) =
-    each((Role.dog, "stay", Role.shepherd, "quiet"), (Role.shepherd, "quiet", Role.dog, "stay"))
-  options = "--seed 1 --turns {turns} --no-maps {each("", "--fast")}"
-  player = program(List.filled_by(turns, i => steps(i + 1, :stdout("{i + 1} {word}\n"))))
-  var watched = Watched { word }
-  scenarios.run(main, autostart: false, () => {
-    install(role.name, player)
-    install(partner.name, taking(partner_word, List.filled(turns, 0s)))
-    running = start_command("play shepherd dog {options}")
-    for turn in 1..=turns {
-      due = watched.time + if turn == 1 { 2200ms } else { 200ms }
-      while running.exit_code() is none and not running.stdout().contains("turn {turn} |") {
-        _ = tasks.sleep(100ms)
-        watched.time += 100ms
-      }
-
-      if watched.time > due + 100ms { watched.pauses.push(turn) }
-    }
-
-    expect running.wait_for_exit(1s) == 0
-    for turn, line in running.stdout().lines() {
-      expect not line.contains("{partner.name} lost")
-      if line.cut_text("{role.name} lost the turn ").1 is some(rest) {
-        watched.losses.push("{turn} {rest.cut_text(" | ").0}")
-      }
-    }
-  })
-
-  watched
-}
-
-fn too_slow(turns: [Int]) -> List<Text> { turns.map(turn => "{turn} (too slow)") }
 
 test "a slow reply loses one turn, even after one or two that were skipped" {
   (slow_turn, lost) = each((3, too_slow([2, 3])), (4, too_slow([2, 3, 4])))
@@ -372,36 +248,6 @@ test "a slow reply loses one turn, even after a bare word in it and in the turn 
   })
 
   expect watched.losses == [`2 (garbled: "e")`, "3 (too slow)"]
-}
-
-test "a reply that outlasts its pause gets another in the next turn" {
-  watched = watch(9, (turn, reply) => if turn == 2 { [:sleep(3s), reply] } else { [reply] })
-  expect watched.pauses == [2, 3] and watched.losses == too_slow([2, 3])
-}
-
-test "one answered turn earns a program its pauses again" {
-  watched = watch(12, (turn, reply) => match turn {
-    2..=5 => []
-    7 => [:sleep(1s), reply]
-    else => [reply]
-  })
-
-  expect watched.pauses == [2, 3, 4, 7] and watched.losses == too_slow([2, 3, 4, 5, 7])
-}
-
-test "a program that never answers gets three pauses, and then one in every tenth turn" {
-  mistake = each(0..5)
-  watched = watch(25, (turn, _) => {
-    printed: List<Text> = ["north\n", "", "e\n", "{turn - 1} e\n", "{turn} e"]
-    [:stdout(printed[mistake])]
-  })
-
-  expect watched.pauses == [1, 2, 3, 10, 20] and watched.losses.size == 25
-}
-
-test "a whole game with a program that never answers takes 88 s" {
-  watched = watch(200, (_, _) => [:stdout("north\n")])
-  expect watched.pauses.size == 23 and 88s <= watched.time <= 88100ms
 }
 
 test "a line with the turn's number is its reply, even if it was meant for the turn before" {

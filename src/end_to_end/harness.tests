@@ -1,10 +1,12 @@
 // The tests in this folder run the real main against scripted programs, in simulated time. Each
 // file has one subject, except this one and programs.tests, which have the helpers that they share.
-import exec { Script }
-import server/scenarios { CommandResult, run_command, write_file }
+import exec { Script, ScriptStep }
+import sim
+import tasks
+import server/scenarios { CommandResult, run_command, start_command, write_file }
 import ../main { on_simulated_machine }
 import ../players { Role }
-import ./programs { Pair }
+import ./programs { Pair, Turn, idle_word, partner_of, program, with_idle_partner }
 
 with scenarios
 
@@ -80,3 +82,47 @@ pub fn Played.lost_turns(self, role: Role) -> List<Int> {
 pub fn map_rows(text: Str) -> Text {
   text.lines().filter(line => line.starts_with("#")).join("\n")
 }
+
+// How a game went for one program, whose right reply is `word`. A loss reads as in "2 (too slow)".
+pub data Watched {
+  word: Text,
+  pauses: List<Int> = [],
+  losses: List<Text> = [],
+  time: Duration = 0s,
+}
+
+// Watches a replay as it's printed, to see which turns pause. The test is run with the program in
+// each role, with and without --fast, beside an idle partner. `steps` is given a turn's number and
+// the program's right reply to it.
+pub fn watch(turns: Size, steps: fn(Int, ScriptStep) -> Turn) -> Watched {
+  sim.set_max_delay(0ms)
+  role = each(Role.all)
+  word = idle_word(role)
+  tested = program(List.filled_by(turns, i => steps(i + 1, :stdout("{i + 1} {word}\n"))))
+  options = "--seed 1 --turns {turns} --no-maps {each("", "--fast")}"
+  var watched = Watched { word }
+  with_installed(with_idle_partner(role, tested, turns), () => {
+    running = start_command("play shepherd dog {options}")
+    for turn in 1..=turns {
+      due = watched.time + if turn == 1 { 2200ms } else { 200ms }
+      while running.exit_code() is none and not running.stdout().contains("turn {turn} |") {
+        _ = tasks.sleep(100ms)
+        watched.time += 100ms
+      }
+
+      if watched.time > due + 100ms { watched.pauses.push(turn) }
+    }
+
+    expect running.wait_for_exit(1s) == 0
+    for turn, line in running.stdout().lines() {
+      expect not line.contains("{partner_of(role).name} lost")
+      if line.cut_text("{role.name} lost the turn ").1 is some(rest) {
+        watched.losses.push("{turn} {rest.cut_text(" | ").0}")
+      }
+    }
+  })
+
+  watched
+}
+
+pub fn too_slow(turns: [Int]) -> List<Text> { turns.map(turn => "{turn} (too slow)") }

@@ -60,3 +60,8 @@ pub fn idle_pair(turns: Size) -> Pair { Pair(idle(:shepherd, turns), idle(:dog, 
 pub fn with_idle_partner(role: Role, tested: Script, turns: Size) -> Pair {
   pair_with(role, tested, idle(partner_of(role), turns))
 }
+
+// A program that replies at once in each of its turns but one, in which it thinks for this long.
+pub fn slow_on(turn: Int, time: Duration, word: Str, turns: Size) -> Script {
+  taking(word, List.filled_by(turns, i => if i + 1 == turn { time } else { 0s }))
+}
