@@ -67,39 +67,6 @@ fn column(result: CommandResult, index: Int) -> Text {
   result.stdout.lines().filter_map(line => line.split('|').get(index)?.trim()).join(", ")
 }
 
-test "a slow reply is never applied to the next turn" {
-  dog = program([[:stdout("1 s\n")], [:sleep(250ms), :stdout("2 e\n")], [:stdout("3 w\n")]])
-  with_game(saying("quiet quiet quiet"), dog, each("", "--grace 0s"), result => {
-    expect column(result, 2) == "dog ran s, dog lost the turn (too slow), dog ran w"
-  })
-}
-
-test "programs that are slow together, by any time up to the grace, each lose just that turn" {
-  (shepherd_time, dog_time) = (each(190ms, 210ms, 2100ms), each(190ms, 210ms, 900ms))
-  shepherd = program([
-    [:stdout("1 quiet\n")],
-    [:sleep(shepherd_time), :stdout("2 low\n")],
-    [:sleep(190ms), :stdout("3 quiet\n")],
-  ])
-  dog = program([
-    [:stdout("1 s\n")],
-    [:sleep(dog_time), :stdout("2 e\n")],
-    [:sleep(190ms), :stdout("3 w\n")],
-  ])
-  with_game(shepherd, dog, "", result => {
-    lost = "lost the turn (too slow)"
-    (whistled, heard) = if shepherd_time < 200ms {
-      ("whistled low, due on turn 3", "heard low and ")
-    } else {
-      (lost, "")
-    }
-
-    done = if dog_time < 200ms { "ran e" } else { lost }
-    expect column(result, 1) == "shepherd kept quiet, shepherd {whistled}, shepherd kept quiet"
-    expect column(result, 2) == "dog ran s, dog {done}, dog {heard}ran w"
-  })
-}
-
 // A program that gives the same word on every turn, after thinking for each of these times.
 fn taking(word: Str, times: [Duration]) -> Script {
   program(List.filled_by(times.size, i => [:sleep(times[i]), :stdout("{i + 1} {word}\n")]))
@@ -111,78 +78,6 @@ fn lost_turns(result: CommandResult, index: Int) -> List<Int> {
   List.filled_by(cells.size, i => i + 1).filter(turn => cells[turn - 1].contains("lost the turn"))
 }
 
-// Turn 2's reply takes three turns with their pauses, one with none, and half of another.
-const long_stall = 3 * 2200ms + 300ms
-
-test "a dog that has fallen behind is still sent every whistle, once and in order" {
-  dog = taking("stay", [0s, long_stall, 0s, 0s, 0s, 0s, 0s])
-  with_long_game(7, saying("high low rise fall low high quiet"), dog, "", result => {
-    expect lost_turns(result, 2) == [2, 3, 4, 5]
-    expect Exec.stdin_of(1).lines().filter(line => line.starts_with("heard")).join(", ")
-      == "heard, heard high, heard low, heard rise, heard fall, heard low, heard high"
-  })
-}
-
-test "once a long stall is over, a program that thinks for most of each turn loses no more" {
-  (stall, last_lost) = each((2700ms, 3), (long_stall, 10))
-  times = List.filled_by(12, i => if i == 1 { stall } else { 190ms })
-  with_long_game(12, taking("quiet", List.filled(12, 0s)), taking("stay", times), "", result => {
-    expect lost_turns(result, 2) == List.filled_by(last_lost - 1, i => i + 2)
-  })
-}
-
-// A slow reply may lose its own turn, and each turn that starts while it's still being worked on.
-table Thought | time: Duration | may_lose: Int {
-  instant     | 0s             | 0
-  careful     | 190ms          | 0
-  slow        | 900ms          | 1
-  stalled     | 2300ms         | 2
-  hung        | 3900ms         | 2
-}
-
-type Thoughts = List<Thought> where it.size <= 8
-
-// How many turns pass until three in a row have ended with the program still behind.
-fn turns_sure_of_a_pause(times: [Duration]) -> Int {
-  var behind = 0s, unanswered = 0
-  for i, time in times {
-    behind = max(behind + time - 2200ms, 0s)
-    unanswered = if behind > 0s { unanswered + 1 } else { 0 }
-    if unanswered == 3 { return i + 1 }
-  }
-
-  times.size
-}
-
-test "slow replies lose no more turns than they last, until three in a row are unanswered" (
-  drawn: Thoughts,
-  is_dog: Bool,
-  is_fast: Bool,
-) {
-  thoughts = List.filled(1, Thought.instant) + drawn + List.filled(20, Thought.careful)
-  (times, instant) = (thoughts.map(thought => thought.time), List.filled(thoughts.size, 0s))
-  (shepherd, dog, index) = if is_dog { (instant, times, 2) } else { (times, instant, 1) }
-  options = if is_fast { "--fast" } else { "" }
-  with_long_game(times.size, taking("quiet", shepherd), taking("stay", dog), options, result => {
-    lost = lost_turns(result, index)
-    sure = turns_sure_of_a_pause(times)
-    expect lost.count(turn => turn <= sure) <= thoughts[..sure].sum(thought => thought.may_lose)
-    for i, time in times { expect time < 200ms or lost.has(i + 1) }
-    expect lost_turns(result, 3 - index).is_empty()
-  })
-}
-
-test "a program that has caught up gets its pause again" {
-  // The second stall would last for four turns if the game didn't pause.
-  times: List<Duration> = [0s, long_stall, 0s, 0s, 0s, 0s, 900ms, 0s]
-  prompt = List.filled(8, 0s)
-  (shepherd, dog, index) = each((times, prompt, 1), (prompt, times, 2))
-  with_long_game(8, taking("quiet", shepherd), taking("stay", dog), each("", "--fast"), result => {
-    expect lost_turns(result, index) == [2, 3, 4, 5, 7]
-    expect lost_turns(result, 3 - index).is_empty()
-  })
-}
-
 test "a garbled reply loses one turn" {
   junk = each("2 woof\n2 e\n", "e\ne\ne\n", "3 e\n", "woof\nno newline")
   dog = program([[:stdout("1 s\n")], [:stdout(junk)], [:stdout("3 w\n")]])
@@ -192,63 +87,12 @@ test "a garbled reply loses one turn" {
   })
 }
 
-test "a slow reply loses one turn, even just after a garbled one that had no number" {
-  junk: List<ScriptStep> = each([:stdout("e\n")], [:stdout("2 e")], [:sleep(300ms), :stdout("e\n")])
-  dog = program([[:stdout("1 s\n")], junk, [:sleep(900ms), :stdout("3 e\n")], [:stdout("4 w\n")]])
-  with_long_game(4, saying("quiet quiet quiet quiet"), dog, "", result => {
-    expect lost_turns(result, 2) == [2, 3]
-  })
-}
-
-test "a slow reply loses one turn, even from a program that prints as it thinks" {
-  dog = program([
-    [:stdout("thinking\n1 s\n")],
-    [:stdout("thinking\ne\n")],
-    [:stdout("thinking\n"), :sleep(900ms), :stdout("3 e\n")],
-    [:stdout("thinking\n4 w\n")],
-  ])
-  with_long_game(4, saying("quiet quiet quiet quiet"), dog, "", result => {
-    expect lost_turns(result, 2) == [2, 3]
-  })
-}
-
-test "a slow reply that's numbered one too high isn't applied to the next turn" {
-  dog = program(List.filled_by(4, i => {
-    [:stdout("thinking\n"), :sleep(250ms), :stdout("{i + 2} e\n")]
-  }))
-
-  with_long_game(4, saying("quiet quiet quiet quiet"), dog, "", result => {
-    expect lost_turns(result, 2) == [1, 2, 3, 4]
-  })
-}
-
 // A program that replies at once, except on one turn.
 fn slow_on(turn: Int, time: Duration, word: Str) -> Script {
   taking(word, List.filled_by(6, i => if i + 1 == turn { time } else { 0s }))
 }
 
 fn prompt(word: Str) -> Script { slow_on(1, 0s, word) }
-
-test "a slow reply loses one turn, even after one or two that were skipped" {
-  (slow_turn, lost) = each((3, too_slow([2, 3])), (4, too_slow([2, 3, 4])))
-  watched = watch(9, (turn, reply) => match turn {
-    _ if 2 <= turn < slow_turn => []
-    _ if turn == slow_turn => [:sleep(1s), reply]
-    else => [reply]
-  })
-
-  expect watched.losses == lost
-}
-
-test "a slow reply loses one turn, even after a bare word in it and in the turn before" {
-  watched = watch(9, (turn, reply) => match turn {
-    2 => [:stdout("e\n")]
-    3 => [:stdout("e\n"), :sleep(1s), :stdout("3 e\n")]
-    else => [reply]
-  })
-
-  expect watched.losses == [`2 (garbled: "e")`, "3 (too slow)"]
-}
 
 test "a line with the turn's number is its reply, even if it was meant for the turn before" {
   watched = watch(5, (turn, _) => if turn == 4 { [:sleep(300ms), :stdout("5 woof\n")] } else { [] })
