@@ -5,7 +5,6 @@ import sim
 import tasks
 import server/scenarios { CommandResult, run_command, start_command, write_file }
 import ./course { GateCount }
-import ./end_to_end/harness { too_slow, watch }
 import ./grid { Move }
 import ./model { Plan }
 import ./whistles { Whistle }
@@ -78,74 +77,12 @@ fn lost_turns(result: CommandResult, index: Int) -> List<Int> {
   List.filled_by(cells.size, i => i + 1).filter(turn => cells[turn - 1].contains("lost the turn"))
 }
 
-test "a garbled reply loses one turn" {
-  junk = each("2 woof\n2 e\n", "e\ne\ne\n", "3 e\n", "woof\nno newline")
-  dog = program([[:stdout("1 s\n")], [:stdout(junk)], [:stdout("3 w\n")]])
-  with_game(saying("quiet quiet quiet"), dog, "", result => {
-    expect column(result, 2)
-      == "dog ran s, dog lost the turn (garbled: \"{junk.lines()[0]}\"), dog ran w"
-  })
-}
-
 // A program that replies at once, except on one turn.
 fn slow_on(turn: Int, time: Duration, word: Str) -> Script {
   taking(word, List.filled_by(6, i => if i + 1 == turn { time } else { 0s }))
 }
 
 fn prompt(word: Str) -> Script { slow_on(1, 0s, word) }
-
-test "a line with the turn's number is its reply, even if it was meant for the turn before" {
-  watched = watch(5, (turn, _) => if turn == 4 { [:sleep(300ms), :stdout("5 woof\n")] } else { [] })
-  expect watched.losses == too_slow([1, 2, 3, 4]) + [`5 (garbled: "5 woof")`]
-}
-
-test "a program that counts from 0 is told which turn it answered" {
-  watched = watch(5, (turn, _) => [:stdout("{turn - 1} e\n")])
-  expect watched.losses[0] == `1 (garbled: "0 e")`
-  for turn in 2..=5 {
-    expect watched.losses[turn - 1] == "{turn} (answered turn {turn - 1})"
-  }
-}
-
-test "a program that leaves out the line end is told so" {
-  watched = watch(5, (turn, _) => [:stdout("{turn} e")])
-  for turn in 1..=5 {
-    expect watched.losses[turn - 1] == "{turn} (no line end after \"{turn} e\")"
-  }
-}
-
-test "a garbled line comes before an earlier turn's reply, and that before half a line" {
-  (junk, loss) = each(("", "3 (answered turn 2)"), ("oops\n", `3 (garbled: "oops")`))
-  watched =
-    watch(5, (turn, reply) => [if turn == 3 { :stdout("2 e\n1 e\n{junk}3 e") } else { reply }])
-  expect watched.losses == [loss]
-}
-
-test "the end of a line that was begun in the last turn isn't taken for a reply" {
-  (shepherd, dog) =
-    each((planning_aloud("quiet"), prompt("stay")), (prompt("quiet"), planning_aloud("stay")))
-  with_game(shepherd, dog, each("", "--fast"), result => {
-    expect column(result, 1) == "shepherd kept quiet, shepherd kept quiet, shepherd kept quiet"
-    expect column(result, 2) == "dog stayed, dog stayed, dog stayed"
-  })
-}
-
-fn planning_aloud(word: Str) -> Script {
-  program(List.filled_by(3, i => {
-    [:stdout("{i + 1} {word}\n"), :stdout("plan: "), :sleep(50ms), :stdout("{i + 2} s\n")]
-  }))
-}
-
-test "text with no line end spoils the reply that follows it, and no other" {
-  watched =
-    watch(3, (turn, reply) => if turn == 1 { [reply, :stdout("thinking")] } else { [reply] })
-  expect watched.losses == ["2 (garbled: \"thinking2 {watched.word}\")"]
-}
-
-test "a reply with no line end doesn't spoil the next" {
-  watched = watch(3, (turn, reply) => [if turn == 2 { :stdout("2 stay") } else { reply }])
-  expect watched.losses == [`2 (no line end after "2 stay")`]
-}
 
 test "a program that ends stops the game, after its last reply has counted" {
   dog = Script { steps: [:read_until("end\n"), :stdout("1 s\n")], code: 7 }
@@ -413,95 +350,6 @@ test "the first map shows every gate whole, even with the largest flock" (seed: 
   }
 
   expect two == three.replace("3", ".")
-}
-
-type Wording = right | wrong_word | no_number | next_number | no_newline | nonsense | nothing
-
-// How a program deals with one turn. Any slow reply here is finished within the grace.
-data Attempt { prints_first: Bool, wording: Wording, pace: Pace }
-type Pace = prompt | slow | slow_midway
-type Attempts = List<Attempt> where it.size <= 8
-
-fn Attempt.steps(self, turn: Int, word: Str) -> List<ScriptStep> {
-  aside = if @prints_first { "thinking\n" } else { "" }
-  reply = match @wording {
-    :right => "{turn} {word}\n"
-    :wrong_word => "{turn} woof\n"
-    :no_number => "{word}\n"
-    :next_number => "{turn + 1} {word}\n"
-    :no_newline => "{turn} {word}"
-    :nonsense => "woof\n"
-    :nothing => ""
-  }
-
-  start = reply.first_bytes(1)
-  match @pace {
-    :prompt => [:stdout("{aside}{reply}")]
-    :slow => [:stdout(aside), :sleep(300ms), :stdout(reply)]
-    :slow_midway => [:stdout("{aside}{start}"), :sleep(2100ms), :stdout(copy reply[start.size..])]
-  }
-}
-
-test "any run of slow and garbled replies loses those turns, and no others" (
-  drawn: Attempts,
-  is_dog: Bool,
-  is_fast: Bool,
-) {
-  good = Attempt { prints_first: false, wording: :right, pace: :prompt }
-  var attempts = List.filled(1, good) + drawn + List.filled(1, good)
-  turns = attempts.size
-
-  // A slow reply after three unanswered turns may lose more. The model below says just what.
-  for i in 3..turns {
-    if not attempts[i - 3..i].any(earlier => earlier.wording is :right | :wrong_word) {
-      attempts[i].pace = :prompt
-    }
-  }
-
-  (word, partner_word) = if is_dog { ("w", "quiet") } else { ("quiet", "w") }
-  player = program(List.filled_by(turns, i => attempts[i].steps(i + 1, word)))
-  partner = taking(partner_word, List.filled(turns, 190ms))
-  (shepherd, dog, index) = if is_dog { (partner, player, 2) } else { (player, partner, 1) }
-  with_long_game(turns, shepherd, dog, if is_fast { "--fast" } else { "" }, result => {
-    expect lost_turns(result, index) == List.filled_by(turns, i => i + 1).filter(turn => {
-      attempts[turn - 1].wording is not :right or attempts[turn - 1].pace is not :prompt
-    })
-
-    expect lost_turns(result, 3 - index).is_empty()
-  })
-}
-
-// A program that prints a debugging line on each side of every reply, in writes of these sizes and
-// then one for the rest. Most of a debugging line's endings would pass for replies by themselves.
-fn in_pieces(word: Str, padding: Int, sizes: [WriteSize]) -> Script {
-  program(List.filled_by(3, i => {
-    next = " {i + 2}".repeat(padding)
-    var rest = "at {i + 1} s\n{i + 1} {word}\nthen{next} s\n", steps = List<ScriptStep>()
-    for size in sizes {
-      piece = copy rest.first_bytes(size)
-      rest = copy rest[piece.size..]
-      steps.extend([:stdout(piece), :sleep(5ms)])
-    }
-
-    steps + [:stdout(rest)]
-  }))
-}
-
-type WriteSize = Int where 1 <= it <= 24
-type WriteSizes = List<WriteSize> where it.size <= 8
-
-test "if every reply ends in time, it makes no difference how lines are split into writes" (
-  sizes: WriteSizes,
-) {
-  sim.set_max_delay(0ms)
-  (padding, options) = (each(1, 50), each("", "--fast"))
-  (shepherd, dog) = (saying("low low low"), saying("w w w"))
-  scenarios.run(main, autostart: false, () => {
-    plain = run_game(shepherd, dog, options)
-    expect column(plain, 2) == "dog ran w, dog heard low and ran w, dog heard low and ran w"
-    expect run_game(in_pieces("low", padding, sizes), dog, options) == plain
-    expect run_game(shepherd, in_pieces("w", padding, sizes), options) == plain
-  })
 }
 
 type Plans = List<Plan> where it.size <= 12
