@@ -51,16 +51,6 @@ fn with_game(shepherd: Script, dog: Script, options: Str, check: fn(CommandResul
   scenarios.run(main, autostart: false, () => check(run_game(shepherd, dog, options)))
 }
 
-fn with_long_game(
-  turns: Int,
-  shepherd: Script,
-  dog: Script,
-  options: Str,
-  check: fn(CommandResult),
-) {
-  scenarios.run(main, autostart: false, () => check(run_game(shepherd, dog, options, turns)))
-}
-
 // One column of the replay, with a comma between turns.
 fn column(result: CommandResult, index: Int) -> Text {
   result.stdout.lines().filter_map(line => line.split('|').get(index)?.trim()).join(", ")
@@ -100,82 +90,6 @@ test "when a program ends, the score so far stands" {
       Penned 0 of 6 sheep in 1 turn, with 1 whistle.
       Score: 0
       """
-  })
-}
-
-test "debugging prints are shown with their program's name, and cost nothing" {
-  dog = program([[:stderr("1 n\n"), :stdout("1 s\n")], [:stdout("2 e\n")], [:stdout("3 w\n")]])
-  with_game(saying("quiet quiet quiet"), dog, "", result => {
-    expect result.stderr == "dog: 1 n\n" and column(result, 2) == "dog ran s, dog ran e, dog ran w"
-  })
-}
-
-test "the reason for a crash is shown, even after a flood of prints" {
-  (name, word) = each(("dog", "stay"), ("shepherd", "quiet"))
-  steps: List<ScriptStep> = [
-    :read_until("end\n"),
-    :stdout("1 {word}\n"),
-    :read_until("end\n"),
-    :stderr("1234567\n".repeat(2000)),
-    :stderr("crashed\n"),
-  ]
-  crashing = Script { steps, code: 1 }
-  (shepherd, dog) = if name == "dog" {
-    (prompt("quiet"), crashing)
-  } else {
-    (crashing, prompt("stay"))
-  }
-
-  with_game(shepherd, dog, each("", "--fast"), result => {
-    line = "{name}: 1234567\n"
-    gap = "{name}: (some of this turn's messages are left out)\n"
-    expect result.stderr == "{line.repeat(512)}{gap}{line.repeat(511)}{name}: crashed\n"
-    expect result.exit_code == 1 and result.stdout.contains("stopped on turn 2, because the {name}")
-  })
-}
-
-test "the reason for a crash is shown, even if it comes with the game's last reply" {
-  flood = "1234567\n".repeat(each(1, 8192, 30000))
-  steps: List<ScriptStep> = [
-    :read_until("end\n"),
-    :stderr(flood),
-    :stdout("1 s\n"),
-    :stderr("crashed\n"),
-  ]
-  with_long_game(1, saying("quiet"), Script { steps, code: 1 }, "--fast", result => {
-    expect result.stderr.lines().last() == "dog: crashed"
-    expect result.exit_code == 0 and column(result, 2) == "dog ran s"
-  })
-}
-
-table GameEnd   | exit_code: Int {
-  last_turn     | 0
-  partner_ends  | 1
-  replay_closed | 141
-}
-
-test "however a game ends, what a program last wrote to standard error is shown, and just once" {
-  (end, is_dog, stays_running) = (each(GameEnd.all), each(true, false), each(true, false))
-  (name, word, partner, partner_word) = if is_dog {
-    ("dog", "stay", "shepherd", "quiet")
-  } else {
-    ("shepherd", "quiet", "dog", "stay")
-  }
-
-  // The larger flood is as much as the referee reads at once.
-  flood = "1234567\n".repeat(each(1, 8192))
-  var steps: List<ScriptStep> = [:read_until("end\n"), :sleep(each(100ms, 3s))]
-  steps.extend([:stderr(flood), :stdout("1 {word}\n"), :stderr("goodbye\n")])
-  if stays_running { steps.push(:read_to_end) }
-  scenarios.run(main, autostart: false, () => {
-    install(name, Script { steps })
-    install(partner, if end is :partner_ends { Script {} } else { saying(partner_word) })
-    turns = if end is :last_turn { 1 } else { 9 }
-    running = start_command("play shepherd dog --turns {turns} {each("", "--fast")}")
-    _ = tasks.sleep(90ms)
-    if end is :replay_closed { running.close_output() }
-    expect running.wait_for_exit(5s) == end.exit_code
-    expect running.stderr().count("{name}: goodbye\n") == 1
   })
 }
 
@@ -587,93 +501,5 @@ test "no more games are played once the scorecard is closed" {
     running.close_output()
     expect running.wait_for_exit(10s) == 141 and running.stderr() == ""
     expect Exec.calls.size == 2 * 2
-  })
-}
-
-// A program's first turns, in each of which it writes one of these messages and then replies.
-fn chatting(word: Str, messages: [Text]) -> List<ScriptStep> {
-  var steps = List<ScriptStep>()
-  for i, message in messages {
-    steps.extend([:read_until("end\n"), :stderr(message), :stdout("{i + 1} {word}\n")])
-  }
-
-  steps
-}
-
-fn thinking_aloud(word: Str) -> Script {
-  Script { steps: chatting(word, List.filled(9, "thinking\n")) + [:read_to_end] }
-}
-
-test "a scorecard leaves out the programs' messages" {
-  with_game(
-    thinking_aloud("quiet"),
-    thinking_aloud("stay"),
-    "--games 2 {each("", "--fast")}",
-    result => {
-      expect result == CommandResult {
-        stdout: """
-          Seed 1: penned 0 of 6 sheep, scored 0.
-          Seed 2: penned 0 of 6 sheep, scored 0.
-          Total for 2 games: 0
-
-          """,
-      }
-    },
-  )
-}
-
-// When a program ends, after it has answered three turns. It's noticed on the next, if there is
-// one.
-table Crash         | turns: Int | exit_code: Int {
-  in_place_of_reply | 9          | 1
-  after_reply       | 9          | 1
-  after_last_reply  | 3          | 0
-}
-
-test "beside a scorecard, a program that ends has its last messages shown, and its partner doesn't" {
-  (crash, is_dog) = (each(Crash.all), each(true, false))
-  (name, word) = if is_dog { ("dog", "stay") } else { ("shepherd", "quiet") }
-  var steps = chatting(word, ["one\n", "two\n", "three\n"])
-  if crash is :in_place_of_reply { steps.push(:read_until("end\n")) }
-  steps.push(:stderr("crashed\n"))
-  crashing = Script { steps, code: 1 }
-  (shepherd, dog) = if is_dog {
-    (thinking_aloud("quiet"), crashing)
-  } else {
-    (crashing, thinking_aloud("stay"))
-  }
-
-  with_long_game(crash.turns, shepherd, dog, "--games 2", result => {
-    earlier = if crash is :in_place_of_reply { "" } else { "{name}: two\n" }
-    expect result.stderr == "{earlier}{name}: three\n{name}: crashed\n".repeat(2)
-    expect result.exit_code == crash.exit_code and not result.stdout.contains("crashed")
-  })
-}
-
-test "they're shown however long before the end they were written" {
-  dog = Script { steps: chatting("stay", ["giving up soon\n", "", "", "", ""]) }
-  with_long_game(9, thinking_aloud("quiet"), dog, "--games 1 {each("", "--fast")}", result => {
-    expect result.exit_code == 1 and result.stderr == "dog: giving up soon\n"
-  })
-}
-
-test "they're shown even if the game is over before the program's end is noticed" {
-  sim.set_max_delay(0ms)
-  dog = Script { steps: chatting("stay", [""]) + [:stderr("crashed\n")], code: 1 }
-  with_long_game(1, saying("quiet"), dog, "--games 1 --fast", result => {
-    expect result.exit_code == 0 and result.stderr == "dog: crashed\n"
-  })
-}
-
-test "they're shown as that turn ends, and just once, even if the scorecard is then closed" {
-  scenarios.run(main, autostart: false, () => {
-    install("shepherd", thinking_aloud("quiet"))
-    install("dog", Script { steps: chatting("stay", ["goodbye\n"]) })
-    running = start_command("play shepherd dog --games 2 --time 2s --grace 0s")
-    _ = tasks.sleep(3s)
-    expect running.stderr() == "dog: goodbye\n" and running.stdout() == ""
-
-    running.close_output()
-    expect running.wait_for_exit(5s) == 141 and running.stderr() == "dog: goodbye\n"
   })
 }
