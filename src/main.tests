@@ -1,5 +1,4 @@
 // These tests run the real main against scripted programs, in simulated time.
-import crc
 import exec { Script, ScriptStep }
 import sim
 import tasks
@@ -41,21 +40,6 @@ fn install(name: Str, script: Script) {
   Exec.register("/proc/self/exe", script, ["sandbox", "./{name}"])
 }
 
-fn run_game(shepherd: Script, dog: Script, options: Str, turns: Int = 3) -> CommandResult {
-  install("shepherd", shepherd)
-  install("dog", dog)
-  run_command("play shepherd dog --seed 1 --turns {turns} --no-maps {options}")
-}
-
-fn with_game(shepherd: Script, dog: Script, options: Str, check: fn(CommandResult)) {
-  scenarios.run(main, autostart: false, () => check(run_game(shepherd, dog, options)))
-}
-
-// One column of the replay, with a comma between turns.
-fn column(result: CommandResult, index: Int) -> Text {
-  result.stdout.lines().filter_map(line => line.split('|').get(index)?.trim()).join(", ")
-}
-
 // A program that gives the same word on every turn, after thinking for each of these times.
 fn taking(word: Str, times: [Duration]) -> Script {
   program(List.filled_by(times.size, i => [:sleep(times[i]), :stdout("{i + 1} {word}\n")]))
@@ -74,90 +58,6 @@ fn slow_on(turn: Int, time: Duration, word: Str) -> Script {
 
 fn prompt(word: Str) -> Script { slow_on(1, 0s, word) }
 
-test "a program that ends stops the game, after its last reply has counted" {
-  dog = Script { steps: [:read_until("end\n"), :stdout("1 s\n")], code: 7 }
-  with_game(saying("quiet quiet quiet"), dog, "", result => {
-    expect result.exit_code == 1 and column(result, 2) == "dog ran s"
-    expect result.stdout.contains("stopped on turn 2, because the dog exited with code 7.\n")
-  })
-}
-
-test "when a program ends, the score so far stands" {
-  shepherd = Script { steps: [:read_until("end\n"), :stdout("1 low\n")], code: 0 }
-  with_game(shepherd, saying("s e w"), "", result => {
-    expect result.exit_code == 1 and result.stdout.lines()[2..].join("\n") == """
-      The game stopped on turn 2, because the shepherd exited with code 0.
-      Penned 0 of 6 sheep in 1 turn, with 1 whistle.
-      Score: 0
-      """
-  })
-}
-
-test "an option that's out of range is refused before anything runs" {
-  option = each(
-    "--sheep 0",
-    "--sheep 82",
-    "--gates 4",
-    "--gates -1",
-    "--turns 0",
-    "--whistles -1",
-    "--time 0s",
-    "--seed -1",
-    "--games 0",
-    "--games 101",
-  )
-  with_game(saying(""), saying(""), option, result => {
-    expect result.exit_code == 2 and Exec.calls.is_empty()
-  })
-}
-
-// What the referee says of a dog whose file holds these bytes.
-fn complaint_about(contents: [u8]) -> Text {
-  var complaint = ""
-  options = each("", "--no-sandbox")
-  scenarios.run(main, autostart: false, () => {
-    install("shepherd", Script {})
-    install("dog", Script {})
-    write_file("dog", contents)
-    result = run_command("play shepherd dog {options}")
-    expect if result.stderr.is_empty() {
-      result.exit_code == 1
-    } else {
-      result.exit_code == 2 and result.stdout.is_empty()
-    }
-
-    complaint = result.stderr
-  })
-
-  complaint
-}
-
-const windows_advice =
-  "sheepdog: can't run dog: it has Windows line endings, so save it with Unix ones\n"
-
-test "a script is refused if its first line has a Windows ending, whatever else is on that line" (
-  words: List<u8>,
-  is_long: Bool,
-  is_windows: Bool,
-) {
-  padding = " ".repeat(if is_long { 70_000 } else { 1 })
-  ending = if is_windows { "\r\n" } else { " \n" }
-  script = concat(["#!/bin/sh{padding}", words.filter(byte => byte != '\n'), ending, "exit\r\n"])
-  expect complaint_about(script) == if is_windows { windows_advice } else { "" }
-}
-
-test "so is one with no #! line, but a program that's compiled for Windows isn't a script" {
-  (contents, complaint) = each(
-    ("print('hello')\r\n", windows_advice),
-    ("\u{feff}#!/bin/sh\r\n", windows_advice),
-    (
-      "MZ\u{0}This program cannot be run in DOS mode.\r\r\n",
-      "sheepdog: can't run dog: it needs a first line such as #!/usr/bin/env python3\n",
-    ),
-  )
-  expect complaint_about(contents) == complaint
-}
-
 // What a whole run printed, and all that each program was sent.
 data Played { result: CommandResult, to_shepherd: Text, to_dog: Text }
 
@@ -174,97 +74,15 @@ fn play_with(shepherd: Script, dog: Script, options: Str) -> Played {
   played else panic("the scenario has run")
 }
 
-test "the replay of a game with a gate" {
-  played = play_with(saying("quiet"), saying("stay"), "--seed 20 --gates 1 --turns 1 --no-maps")
-  expect played.result.exit_code == 0 and played.result.stdout == """
-    Seed 20: 6 sheep, 1 gate, 1 turn, 12 whistles.
-    turn 1 | shepherd kept quiet | dog stayed | 0 penned
-    Passed 0 of 1 gate.
-    Penned 0 of 6 sheep in 1 turn, with 0 whistles.
-    Score: 0
-
-    """
-}
-
-test "each gate adds 50 turns, unless the turns are given" {
-  (options, opening) = each(
-    ("", "200 turns"),
-    ("--gates 0", "200 turns"),
-    ("--gates 1", "1 gate, 250 turns"),
-    ("--gates 2", "2 gates, 300 turns"),
-    ("--gates 3", "3 gates, 350 turns"),
-    ("--gates 2 --turns 200", "2 gates, 200 turns"),
-  )
-  printed = play_with(Script {}, Script {}, "--seed 20 {options}").result.stdout
-  expect printed.lines()[0] == "Seed 20: 6 sheep, {opening}, 12 whistles."
-}
-
 // A program that repeats one column of a game in golden/.
 fn repeating(recorded: [u8], index: Int) -> Script {
   saying(recorded.utf8_lossy().lines().map(line => copy line.words().list()[index]).join(" "))
 }
 
-fn map_rows(text: Str) -> Text {
-  text.lines().filter(line => line.starts_with("#")).join("\n")
-}
-
 const seed_20: [u8] = embed "golden/seed-20.txt"
-
-test "gates change nothing for the dog or the sheep" {
-  (shepherd, dog) = (repeating(seed_20, 1), repeating(seed_20, 2))
-  plain = play_with(shepherd, dog, "--seed 20 --gates 0")
-  gated = play_with(shepherd, dog, "--seed 20 --gates 3")
-
-  // This checksum is of the replay as it was before there were gates.
-  expect crc.crc32(0, plain.result.stdout) == 2228386809
-  expect plain.result.stdout.ends_with("Score: 731\n")
-
-  expect gated.to_dog == plain.to_dog and plain.to_dog.count("end\n") == 109
-  expect gated.to_shepherd.lines().size == plain.to_shepherd.lines().size
-  maps = map_rows(gated.result.stdout)
-  expect maps.contains("111") and maps.starts_with(map_rows(gated.to_shepherd))
-  expect maps.replace("1", ".").replace("2", ".").replace("3", ".") == map_rows(plain.result.stdout)
-  expect gated.result.stdout.contains("Penned 6 of 6 sheep in 109 turns, with 4 whistles.")
-}
 
 // The replies in README.md's game with two gates. Clubs save seeds, so don't record it again.
 const seed_20_gates: [u8] = embed "golden/seed-20-gates.txt"
-
-test "a saved seed with gates gives the replay that it always has" {
-  (shepherd, dog) = (repeating(seed_20_gates, 1), repeating(seed_20_gates, 2))
-  printed = play_with(shepherd, dog, "--seed 20 --gates 2").result.stdout
-  expect crc.crc32(0, printed) == 4013294841
-  expect printed.lines().last_items(3).join("\n") == """
-    Passed 2 of 2 gates.
-    Penned 5 of 6 sheep in 300 turns, with 12 whistles.
-    Score: 1700
-    """
-}
-
-test "when a program ends, the gates that were passed stand" {
-  // Gate 1 is passed on turn 57, and the dog exits after its next reply.
-  dog = Script { steps: copy repeating(seed_20_gates, 2).steps[..2 * 58] }
-  result = play_with(repeating(seed_20_gates, 1), dog, "--seed 20 --gates 2").result
-  expect result.exit_code == 1 and result.stdout.lines().last_items(4).join("\n") == """
-    The game stopped on turn 59, because the dog exited with code 0.
-    Passed 1 of 2 gates.
-    Penned 0 of 6 sheep in 58 turns, with 6 whistles.
-    Score: 600
-    """
-}
-
-test "the first map shows every gate whole, even with the largest flock" (seed: u64) {
-  three =
-    map_rows(play_with(Script {}, Script {}, "--seed {seed} --sheep 81 --gates 3").result.stdout)
-  two = map_rows(
-    play_with(Script {}, Script {}, "--seed {seed} --sheep 81 --gates 2").result.stdout
-  )
-  for digit in ["1", "2", "3"] {
-    expect three.count(digit) == 9 and three.count(digit.repeat(3)) == 3
-  }
-
-  expect two == three.replace("3", ".")
-}
 
 type Plans = List<Plan> where it.size <= 12
 type Allowance = Int where 0 <= it <= 12

@@ -65,3 +65,22 @@ pub fn with_idle_partner(role: Role, tested: Script, turns: Size) -> Pair {
 pub fn slow_on(turn: Int, time: Duration, word: Str, turns: Size) -> Script {
   taking(word, List.filled_by(turns, i => if i + 1 == turn { time } else { 0s }))
 }
+
+// The replies in README.md's game without gates, and in the one with two. Clubs save seeds, so
+// don't record them again.
+pub const seed_20: [u8] = embed "../golden/seed-20.txt"
+pub const seed_20_gates: [u8] = embed "../golden/seed-20-gates.txt"
+
+// One program's turns in a recorded game.
+pub fn recorded(game: [u8], role: Role) -> List<Turn> {
+  index = if role is :shepherd { 1 } else { 2 }
+  replies(game.utf8_lossy().lines().map(line => copy line.words().list()[index]).join(" "))
+}
+
+pub fn recorded_pair(game: [u8]) -> Pair {
+  Pair(program(recorded(game, :shepherd)), program(recorded(game, :dog)))
+}
+
+// The dog of `seed_20_gates`, except that it exits after its reply to turn 58. It has just passed
+// gate 1, on turn 57.
+pub fn dog_quitting_after_gate() -> Script { quitting(recorded(seed_20_gates, :dog)[..58]) }
