@@ -3,10 +3,6 @@ import exec { Script, ScriptStep }
 import sim
 import tasks
 import server/scenarios { CommandResult, run_command, start_command, write_file }
-import ./course { GateCount }
-import ./grid { Move }
-import ./model { Plan }
-import ./whistles { Whistle }
 
 with scenarios
 
@@ -45,12 +41,6 @@ fn taking(word: Str, times: [Duration]) -> Script {
   program(List.filled_by(times.size, i => [:sleep(times[i]), :stdout("{i + 1} {word}\n")]))
 }
 
-// The numbers of the turns that one column of the replay shows as lost.
-fn lost_turns(result: CommandResult, index: Int) -> List<Int> {
-  cells = result.stdout.lines().filter_map(line => line.split('|').get(index))
-  List.filled_by(cells.size, i => i + 1).filter(turn => cells[turn - 1].contains("lost the turn"))
-}
-
 // A program that replies at once, except on one turn.
 fn slow_on(turn: Int, time: Duration, word: Str) -> Script {
   taking(word, List.filled_by(6, i => if i + 1 == turn { time } else { 0s }))
@@ -79,101 +69,8 @@ fn repeating(recorded: [u8], index: Int) -> Script {
   saying(recorded.utf8_lossy().lines().map(line => copy line.words().list()[index]).join(" "))
 }
 
-const seed_20: [u8] = embed "golden/seed-20.txt"
-
 // The replies in README.md's game with two gates. Clubs save seeds, so don't record it again.
 const seed_20_gates: [u8] = embed "golden/seed-20-gates.txt"
-
-type Plans = List<Plan> where it.size <= 12
-type Allowance = Int where 0 <= it <= 12
-
-// The dog first runs west from the pen, to just short of where whistles start to take longer.
-table Outing | turns: Int {
-  near       | 1
-  middling   | 7
-  far        | 15
-  farthest   | 23
-}
-
-fn check_outing(
-  outing: Outing,
-  later: [Plan],
-  gates: GateCount,
-  allowance: Allowance,
-  is_fast: Bool,
-) {
-  run_west = Plan { shepherd: :prompt, whistle: none, dog: :prompt, move: :w }
-  plans = List.filled(outing.turns, run_west) + later
-  setup = Setup { seed: 1, sheep: 6, gates, turns: plans.size, whistles: allowance }
-  check_against_model(setup, plans, is_fast)
-}
-
-fn check_against_model(setup: Setup, plans: [Plan], is_fast: Bool) {
-  sim.set_max_delay(0ms)
-  var shepherd = List<List<ScriptStep>>(), dog = List<List<ScriptStep>>()
-  for i, plan in plans {
-    shepherd.push(plan.shepherd_steps(i + 1))
-    dog.push(plan.dog_steps(i + 1))
-  }
-
-  pace = if is_fast { "--fast" } else { "" }
-  options = "--seed {setup.seed} --sheep {setup.sheep} --gates {setup.gates} --turns {setup.turns} "
-    + "--whistles {setup.whistles} --time {model.reply_time} --grace {model.grace} {pace}"
-  scenarios.run(main, autostart: false, () => {
-    began = Clock.monotonic()
-    install("shepherd", program(shepherd))
-    install("dog", program(dog))
-    result = run_command("play shepherd dog --no-maps {options}")
-    shown = result.stdout.lines().filter(line => line.starts_with("turn ")).map(line => copy line)
-    expect result.exit_code == 0 and shown.size == plans.size
-
-    expected = model.transcript(setup, plans, is_fast)
-    expect shown == expected.lines
-    expect result.stdout.lines().last() == "Score: {expected.score}"
-    expect Clock.monotonic() - began == expected.time
-    expect Exec.stdin_of(0) == expected.to_shepherd
-    expect Exec.stdin_of(1) == expected.to_dog
-
-    // A scorecard counts just the turns that this replay calls lost.
-    lost = (lost_turns(result, 1).size, lost_turns(result, 2).size)
-    count = if lost == (0, 0) { "" } else { "Lost turns: shepherd {lost.0}, dog {lost.1}.\n" }
-    card = run_command("play shepherd dog --games 1 {options}")
-    expect card.exit_code == 0
-    expect card.stdout.cut('\n').1 == "{count}Total for 1 game: {expected.score}\n"
-  })
-}
-
-test "the replay, both programs' views and the game's length agree with a plain model" (
-  outing: Outing,
-  plans: Plans,
-  gates: GateCount,
-  allowance: Allowance,
-  is_fast: Bool,
-) {
-  check_outing(outing, plans, gates, allowance, is_fast)
-}
-
-test "they also agree as the dog runs out to each delay and back, with a whistle on every turn" {
-  moves = List.filled(3, Move.w) + List.filled(6, Move.e)
-  plans = List.filled_by(moves.size, i => {
-    Plan { shepherd: :prompt, whistle: Whistle.all[i % 4], dog: :prompt, move: moves[i] }
-  })
-
-  outing = each(Outing.all)
-  check_outing(outing, plans, 0, 12, false)
-  expect Exec.stdin_of(0).contains("\ndelay {Int(outing) + 1}\n")
-}
-
-test "they also agree on whole games in which gates are passed and missed" {
-  plans = each(seed_20, seed_20_gates).utf8_lossy().lines().map(line => {
-    [_, whistle, word, ..] = line.words().list() else panic("a line has two replies")
-    move = Move.from_name(word) else panic("the dog's reply is a move")
-    Plan { shepherd: :prompt, whistle: Whistle.from_name(whistle), dog: :prompt, move }
-  })
-
-  setup = Setup { seed: 20, sheep: 6, gates: each(0..=3), turns: 300, whistles: 12 }
-  check_against_model(setup, plans, true)
-}
 
 test "a scorecard has a line for each game, and then the total" {
   (shepherd, dog) = (repeating(seed_20_gates, 1), repeating(seed_20_gates, 2))

@@ -1,6 +1,6 @@
-// A plain model of the referee, written from README.md, for main.tests to compare whole games with.
-// It takes only the gates' places, the map without them and the sheep's steps from the real code,
-// and those have their own tests.
+// A plain model of the referee, written from README.md, for end_to_end/ to compare whole games
+// with. It takes only the gates' places, the map without them and the sheep's steps from the real
+// code, and those have their own tests.
 import exec { ScriptStep }
 import ./game { Game, Setup }
 import ./grid { Move, Square }
