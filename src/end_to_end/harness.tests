@@ -28,6 +28,11 @@ pub fn with_installed(pair: Pair, scene: fn()) {
   })
 }
 
+// In such a scene, this dog plays the next game in place of the one that's installed.
+pub fn replace_next_dog(script: Script) {
+  Exec.register_once("/proc/self/exe", script, ["sandbox", "./dog"])
+}
+
 // How one command went, and all that each program was sent in its last game.
 pub data Played {
   exit_code: Int,
