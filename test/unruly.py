@@ -15,7 +15,7 @@ player("dog", """
     time.sleep(3.5 if turn == 2 else 0)
     print(turn, ['s', 'e', 'w', 'woof', 'n'][turn - 1])
 """)
-expect(column(play("--fast --turns 5 --time 1s --grace 30s"), 2),
+expect(column(play("--fast --turns 5 --time 1s --grace 30s"), "dog"),
        ["dog ran s", f"dog {SLOW}", "dog ran w", 'dog lost the turn (garbled: "4 woof")', "dog ran n"])
 
 # An endless flood on both streams doesn't hold up the game, or cost the partner a turn.
@@ -26,15 +26,15 @@ player("dog", """
         os.write(2, b'y' * 65536)
 """)
 result = play("--fast --turns 3 --time 1s")
-expect(column(result, 1), ["shepherd kept quiet"] * 3)
-expect(column(result, 2), ["dog stayed"] + [f'dog lost the turn (no line end after "{"x" * 81}")'] * 2)
+expect(column(result, "shepherd"), ["shepherd kept quiet"] * 3)
+expect(column(result, "dog"), ["dog stayed"] + [f'dog lost the turn (no line end after "{"x" * 81}")'] * 2)
 assert len(result.stderr) < 3 * 8300
 
 # The game also goes on past a shepherd that lets its input fill up, or closes its pipes.
 player("dog", "print(turn, 'stay')")
 for closing in ["", "<&- >&- 2>&-"]:
     install("shepherd", f"#!/bin/sh\nexec sleep 60 {closing}\n")
-    expect(column(play("--turns 300 --time 1ms --grace 0s"), 1), [f"shepherd {SLOW}"] * 300)
+    expect(column(play("--turns 300 --time 1ms --grace 0s"), "shepherd"), [f"shepherd {SLOW}"] * 300)
 
 # A dog that's behind by more views than its pipe holds still gets all that the replay says it heard.
 # It sleeps until 1,200 whistles have been blown, and quits once it has read that far.
@@ -54,7 +54,7 @@ player("dog", """
 result = play(f"--no-sandbox --turns {10**9} --whistles 1200 --time 5ms --grace 0s", exit_code=1)
 with open("heard") as log:
     received = [line.split()[1:] for line in log]
-shown = [re.findall(r"heard (\w+)", cell) for cell in column(result, 2)]
+shown = [re.findall(r"heard (\w+)", cell) for cell in column(result, "dog")]
 expect(sum(received, []), re.findall(r"whistled (\w+)", result.stdout))
 expect(received[:len(shown)], shown[:len(received)])
 expect(len(sum(received, [])), 1200)
