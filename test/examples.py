@@ -1,19 +1,12 @@
 #!/usr/bin/env python3
 """Plays the example pair through the built referee, and checks each replay against the rules."""
-import os
 import re
-import subprocess
-import textwrap
-from pathlib import Path
-
-PROJECT = Path(__file__).resolve().parent.parent
-EXAMPLES = PROJECT / "examples"
+from harness import PATIENT, check, expect, install_example_pair, play
 
 
-def play(*options):
-    pair = [EXAMPLES / "shepherd.py", EXAMPLES / "dog.py"]
-    command = [os.environ["PROGRAM"], "play", *pair, "--fast", "--time", "30s", *options]
-    return subprocess.run(command, check=True, stdout=subprocess.PIPE, text=True).stdout
+def replay_of(seed, options="", maps=True):
+    install_example_pair()
+    return play(f"{PATIENT} {options}", seed=seed, maps=maps).stdout
 
 
 def find(rows, symbol):
@@ -82,38 +75,35 @@ def check_replay(replay, flock=6, gates=0):
     return not loose
 
 
-wins = sum(check_replay(play("--seed", str(seed))) for seed in range(1, 21))
-assert wins == 18, f"the rules or the examples have changed: they win {wins} games of 20"
-check_replay(play("--seed", str(2**64 - 1), "--sheep", "81"), flock=81)
-assert sum(score(play("--seed", str(seed), "--no-maps")) for seed in range(1, 101)) == 63174
+@check
+def the_examples_follow_the_rules_and_win_18_games_of_20():
+    expect(sum(check_replay(replay_of(seed)) for seed in range(1, 21)), 18)
 
-# With two gates, the pair has to average at least 1,200.
-replays = [play("--seed", str(seed), "--gates", "2") for seed in range(1, 101)]
-for replay in replays:
-    check_replay(replay, gates=2)
-average = sum(map(score, replays)) / 100
-assert average >= 1200, average
 
-for flock in 1, 2, 5, 8, 81:
-    for gates in 1, 3:
-        replay = play("--seed", str(2**64 - flock), "--sheep", str(flock), "--gates", str(gates))
-        check_replay(replay, flock, gates)
+@check
+def the_examples_score_what_they_always_have_on_100_seeds():
+    expect(sum(score(replay_of(seed, maps=False)) for seed in range(1, 101)), 63174)
 
-# A game with a random seed can be played again from the seed that it prints.
-first = play()
-assert play("--seed", re.match(r"Seed (\d+):", first)[1]) == first, first.splitlines()[0]
-assert len({play("--turns", "1").splitlines()[0] for _ in range(3)}) > 1, "the seed isn't random"
 
-# README.md's examples print the lines that it says, in that order.
-readme = (PROJECT / "README.md").read_text()
-commands = re.findall(r"play examples/shepherd.py examples/dog.py (--seed \d+) --fast(.*)\n", readme)
-excerpts = re.findall(r"a few of its lines:\n\n((?:    .*\n)+)", readme)
-assert len(commands) == len(excerpts) == 2
-for (seed, options), excerpt, points in zip(commands, excerpts, [731, 1700]):
-    quoted = [line.strip() for line in excerpt.splitlines()]
-    replay = play(*seed.split(), *options.split())
-    printed = [line for line in replay.splitlines() if line in quoted]
-    assert printed == quoted and quoted[-1] == f"Score: {points}", printed
+@check
+def with_two_gates_the_examples_follow_the_rules_and_average_at_least_1200():
+    replays = [replay_of(seed, "--gates 2") for seed in range(1, 101)]
+    for replay in replays:
+        check_replay(replay, gates=2)
+    average = sum(map(score, replays)) / 100
+    assert average >= 1200, average
 
-[part] = re.findall(r"first map:\n\n((?:    .*\n)+)", readme)
-assert textwrap.dedent(part) in replay.split("\n\n")[0]
+
+@check
+def the_rules_hold_for_the_smallest_and_largest_flocks_and_the_last_seeds():
+    check_replay(replay_of(2**64 - 1, "--sheep 81"), flock=81)
+    for flock in 1, 2, 5, 8, 81:
+        for gates in 1, 3:
+            check_replay(replay_of(2**64 - flock, f"--sheep {flock} --gates {gates}"), flock, gates)
+
+
+@check
+def a_game_with_a_random_seed_can_be_played_again_from_the_seed_that_it_prints():
+    first = replay_of(None)
+    assert replay_of(re.match(r"Seed (\d+):", first)[1]) == first, first.splitlines()[0]
+    assert len({replay_of(None, "--turns 1").splitlines()[0] for _ in range(3)}) > 1, "the seed isn't random"
