@@ -13,6 +13,24 @@ FLOOD_THEN_REASON = ("import fcntl; F_SETPIPE_SZ = 1031; fcntl.fcntl(2, F_SETPIP
 
 
 @check
+def a_turns_messages_come_just_above_its_line():
+    player("shepherd", "print('look', turn, file=sys.stderr); print(turn, 'quiet')")
+    player("dog", "print('sniff', turn, file=sys.stderr); print(turn, 'stay')")
+    # The time is five times the usual, so that a busy machine costs no turn.
+    expect(play("--turns 2 --time 1s", seed=20, stderr=subprocess.STDOUT).stdout.splitlines(), [
+        "Seed 20: 6 sheep, 2 turns, 12 whistles.",
+        "shepherd: look 1",
+        "dog: sniff 1",
+        "turn 1 | shepherd kept quiet | dog stayed | 0 penned",
+        "shepherd: look 2",
+        "dog: sniff 2",
+        "turn 2 | shepherd kept quiet | dog stayed | 0 penned",
+        "Penned 0 of 6 sheep in 2 turns, with 0 whistles.",
+        "Score: 0",
+    ])
+
+
+@check
 def a_crash_ends_the_game_and_its_author_sees_why():
     player("shepherd", "print(turn, ['low'][turn - 1])")
     result = play(PATIENT, exit_code=1)

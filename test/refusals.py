@@ -2,6 +2,7 @@
 """Checks that a program that Linux won't start is refused, and that one that starts never is."""
 import itertools
 import os
+import platform
 import re
 import struct
 import subprocess
@@ -15,11 +16,12 @@ LOADER = re.search(rb"/lib[^\0]*/ld-[^\0]*", COMPILED)
 
 # Where an ELF file's header says what kind of file it is, and which processor it's for.
 KIND_AT, PROCESSOR_AT = 16, 18
-OBJECT_FILE, RISC_V = struct.pack("<H", 1), struct.pack("<H", 243)
+OBJECT_FILE = struct.pack("<H", 1)
+X86_64, ARM_64, RISC_V = (struct.pack("<H", number) for number in (62, 183, 243))
 
 
 def expect_refusal(role, why, options=""):
-    result = play(f"{PATIENT} {options}", exit_code=2)
+    result = play(f"{PATIENT} {options}", exit_code=2, seed=20)
     expect((result.stdout, result.stderr), ("", f"sheepdog: can't run {role}: {why}\n"))
 
 
@@ -54,6 +56,21 @@ def a_beginners_mistakes_are_explained():
     expect_refusal("dog", "no such file or folder")
     install("dog", "#!/no/such/interpreter\n")
     expect_refusal("dog", "its first line names /no/such/interpreter, which can't be run")
+
+
+@check
+def a_folder_is_refused():
+    os.remove("dog")
+    os.mkdir("dog")
+    for mode in MODES:
+        expect_refusal("dog", "it's a folder", mode)
+
+
+@check
+def if_neither_program_is_there_only_the_shepherd_is_named():
+    for role in ROLES:
+        os.remove(role)
+    expect_refusal("shepherd", "no such file or folder")
 
 
 @check
@@ -94,6 +111,13 @@ def each_flaw_in_a_compiled_program_is_explained():
             install(role, contents)
             expect_refusal(role, why)
             expect_refusal(role, why, "--games 2")
+
+
+@check
+def a_program_for_arm_is_refused_on_x86_and_one_for_x86_on_arm():
+    is_arm = platform.machine().startswith(("aarch", "arm"))
+    install("dog", patched(PROCESSOR_AT, X86_64 if is_arm else ARM_64))
+    expect_refusal("dog", "it was compiled for another kind of processor")
 
 
 def small_x86(loader):

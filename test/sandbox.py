@@ -5,7 +5,7 @@ import errno
 import os
 import shutil
 import struct
-from harness import PATIENT, ROLES, check, expect, install, play, player
+from harness import PATIENT, PROJECT, REFEREE, ROLES, check, expect, install, play, player, run
 
 CHEATS = {
     "write a file": "open('note', 'w')",
@@ -79,6 +79,19 @@ def a_compiled_program_runs_in_the_sandbox():
     shutil.copy("/bin/true", "dog")
     result = play(PATIENT, exit_code=1)
     assert "stopped on turn 1, because the dog exited with code 0." in result.stdout, result
+
+
+@check
+def a_program_that_is_tried_by_hand_reads_the_users_view_and_prints_its_reply():
+    view = ["turn 2", "heard rise", "..===..", "..=H=..", "..===..", "...D...", *["......."] * 3, "end"]
+    result = run([REFEREE, "sandbox", "examples/dog.py"], cwd=PROJECT, input="\n".join(view) + "\n")
+    expect((result.returncode, result.stdout, result.stderr), (0, "2 e\n", ""))
+
+
+@check
+def a_program_that_is_tried_by_hand_keeps_its_exit_code():
+    install("dog", "#!/bin/sh\nexit 5\n")
+    expect(run([REFEREE, "sandbox", "dog"]).returncode, 5)
 
 
 def hide_landlock():

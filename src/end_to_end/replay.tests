@@ -1,7 +1,7 @@
 // What the replay shows of an ordinary game.
 import server/scenarios
 import ./harness { map_rows, play }
-import ./programs { Pair, idle, saying }
+import ./programs { Pair, idle, idle_pair, saying }
 
 with scenarios
 
@@ -30,4 +30,13 @@ test "the replay's maps are the ones that the shepherd sees" {
   maps = map_rows(played.stdout)
   expect maps.lines().size == 4 * 20
   expect maps.lines()[..3 * 20].join("\n") == map_rows(played.to_shepherd)
+}
+
+test "the replay's counts have commas, and a turn's number doesn't" {
+  played = play(idle_pair(2000), "--fast --turns 2000 --whistles 1000", seed: 20)
+  lines = played.stdout.lines()
+  expect lines[0] == "Seed 20: 6 sheep, 2,000 turns, 1,000 whistles."
+  expect lines[1000].starts_with("turn 1000 |")
+  expect lines.last_items(2).join("\n")
+    == "Penned 0 of 6 sheep in 2,000 turns, with 0 whistles.\nScore: 0"
 }

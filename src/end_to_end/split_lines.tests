@@ -20,6 +20,16 @@ test "the end of a line that was begun in the last turn isn't taken for a reply"
   expect played.column(:dog) == "dog stayed, dog stayed, dog stayed"
 }
 
+test "a debugging line that begins with the next turn's number is its reply if it ends in that turn" {
+  (in_turn_1, in_turn_2, done) = each(
+    ("2 sheep near\n", "", "ran e"),
+    ("2 sheep near", "\n", `lost the turn (garbled: "2 sheep near")`),
+  )
+  dog = program([[:stdout("1 s\n{in_turn_1}")], [:stdout("{in_turn_2}2 e\n")]])
+  played = play(with_idle_partner(:dog, dog, 2), "--turns 2 {each("", "--fast")}")
+  expect played.column(:dog) == "dog ran s, dog {done}"
+}
+
 test "text with no line end spoils the reply that follows it, and no other" {
   watched =
     watch(3, (turn, reply) => if turn == 1 { [reply, :stdout("thinking")] } else { [reply] })
