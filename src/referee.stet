@@ -7,6 +7,7 @@ import ./players { Players, Role, Timing }
 import ./replay
 import ./replies { Inbox }
 import ./scorecard { LostTurns }
+import ./turns
 import ./views
 
 // How a game is shown. For a scorecard, it's played with no replay.
@@ -27,14 +28,14 @@ pub fn run(setup: Setup, edit players: Players, timing: Timing, report: Report) 
   }
 
   // A turn is only played after it has been asked for, and with the replies to that turn.
-  claim before replay.play_turn(played, _, _) { played.turn() == Players.ask.calls.size }
-  claim before replay.play_turn(played, shepherd, _) {
+  claim before turns.play_turn(played, _, _) { played.turn() == Players.ask.calls.size }
+  claim before turns.play_turn(played, shepherd, _) {
     last Inbox.shepherd_answer(inbox) returned answer
       and answer == shepherd
       and inbox.turn == played.turn()
   }
 
-  claim before replay.play_turn(played, _, dog) {
+  claim before turns.play_turn(played, _, dog) {
     last Inbox.dog_answer(inbox) returned answer and answer == dog and inbox.turn == played.turn()
   }
 
@@ -57,7 +58,7 @@ pub fn run(setup: Setup, edit players: Players, timing: Timing, report: Report) 
       break
     }
 
-    entry = replay.play_turn(
+    entry = turns.play_turn(
       edit game,
       players.shepherd.inbox.shepherd_answer(),
       players.dog.inbox.dog_answer(),
@@ -65,7 +66,7 @@ pub fn run(setup: Setup, edit players: Players, timing: Timing, report: Report) 
     if entry.shepherd is :lost(_) { lost.shepherd += 1 }
     if entry.dog is :lost(_) { lost.dog += 1 }
     if game.is_over() { dismiss(edit players, report) } else { print_chatter(edit players, report) }
-    print_frame(entry.line(), game, report)
+    print_frame(replay.turn_line(entry), game, report)
   }
 
   if report is :replay(_) { io.write_stdout(quits + replay.closing(game)) }
@@ -73,8 +74,8 @@ pub fn run(setup: Setup, edit players: Players, timing: Timing, report: Report) 
 }
 
 spec fn is_count_of_losses(lost: LostTurns) -> Bool {
-  lost.shepherd == replay.play_turn.calls.count(call => call.result?.shepherd is :lost(_))
-    and lost.dog == replay.play_turn.calls.count(call => call.result?.dog is :lost(_))
+  lost.shepherd == turns.play_turn.calls.count(call => call.result?.shepherd is :lost(_))
+    and lost.dog == turns.play_turn.calls.count(call => call.result?.dog is :lost(_))
 }
 
 fn print_frame(line: Str, game: Game, report: Report) {

@@ -1,13 +1,14 @@
 import ./scenes { course_of, scene }
+import ./turns { idle_entry, play_turn }
 
 test "the replay says what was whistled, heard and done" {
   var played = Game(Setup { seed: 1, sheep: 2, turns: 9, whistles: 1 })
   var text = opening(played.setup)
-  text += play_turn(edit played, :given(:low), :given(:n)).line()
-  text += play_turn(edit played, :given(:high), :lost(:slow)).line()
-  text += play_turn(edit played, :lost(:slow), :given(:n)).line()
-  text += play_turn(edit played, :lost(:garbled("\u{1b}[2J")), :given(:stay)).line()
-  text += play_turn(edit played, :given(none), :lost(:garbled("5 woof"))).line()
+  text += turn_line(play_turn(edit played, :given(:low), :given(:n)))
+  text += turn_line(play_turn(edit played, :given(:high), :lost(:slow)))
+  text += turn_line(play_turn(edit played, :lost(:slow), :given(:n)))
+  text += turn_line(play_turn(edit played, :lost(:garbled("\u{1b}[2J")), :given(:stay)))
+  text += turn_line(play_turn(edit played, :given(none), :lost(:garbled("5 woof"))))
   expect text + closing(played) == """
     Seed 1: 2 sheep, 9 turns, 1 whistle.
     turn 1 | shepherd whistled low, due on turn 2 | dog ran n | 0 penned
@@ -44,16 +45,7 @@ test "a turn's line ends with the gate that was passed, and then those that were
   var course = course_of(gates)
   field = scene(picture, penned)
   for expected in [ending, "{penned} penned"] {
-    outcome = Outcome { whistling: :quiet, is_dog_blocked: false, ruling: course.judge(field) }
-    entry = Entry {
-      turn: 9,
-      heard: [],
-      shepherd: :given(none),
-      dog: :given(:stay),
-      outcome,
-      penned,
-    }
-
-    expect entry.line() == "turn 9 | shepherd kept quiet | dog stayed | {expected}\n"
+    entry = idle_entry(9, course.judge(field), penned)
+    expect turn_line(entry) == "turn 9 | shepherd kept quiet | dog stayed | {expected}\n"
   }
 }
