@@ -67,11 +67,11 @@ fn play(shepherd: Path, dog: Path, options: Options) -> u8 {
   }
 
   // Each game is put on the scorecard once, as it ends, and there's only a total once they all are.
-  claim before Scorecard.record(card, game) {
+  claim before Scorecard.record(card, recorded) {
     card.scores.size == Scorecard.record.calls.size
       and card.scores.size == referee.run.calls.size - 1
       and last referee.run returned verdict
-      and identical(verdict.game, game)
+      and identical(verdict, recorded)
   }
 
   claim before Scorecard.closing(card) {
@@ -111,11 +111,9 @@ fn play(shepherd: Path, dog: Path, options: Options) -> u8 {
       return report_lost_output(e)
     }
 
-    if not verdict.quits.is_empty() { are_all_finished = false }
+    if not verdict.is_finished() { are_all_finished = false }
     if report is :scorecard {
-      io.write_stdout(card.record(verdict.game) + verdict.lost.line() + verdict.quits) catch e {
-        return report_lost_output(e)
-      }
+      io.write_stdout(card.record(verdict)) catch e { return report_lost_output(e) }
     }
   }
 

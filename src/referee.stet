@@ -1,20 +1,16 @@
 // Runs one game between two programs, and prints its replay as it goes, if that's wanted.
-import exec
 import io
 import ./game { Game, Setup }
 import ./maps
 import ./players { Players, Role, Timing }
-import ./replay
 import ./replies { Inbox }
-import ./scorecard { LostTurns }
 import ./turns
+import ./verdict { LostTurns, Quit, Verdict }
 import ./views
+import ./wording
 
 // How a game is shown. For a scorecard, it's played with no replay.
 pub type Report = replay(shows_maps: Bool) | scorecard
-
-// The game as it ended, the turns lost in it, and a line for each program that cut it short.
-pub data Verdict { game: Game, lost: LostTurns, quits: Text }
 
 pub fn run(setup: Setup, edit players: Players, timing: Timing, report: Report) -> Verdict {
   // The programs are asked once for each turn, with the views of the game as it stands then.
@@ -45,14 +41,14 @@ pub fn run(setup: Setup, edit players: Players, timing: Timing, report: Report) 
   // The turns that are counted as lost are just those that were played, and recorded, as lost.
   claim if succeeds { is_count_of_losses(result.lost) }
 
-  var game = Game(setup), lost = LostTurns {}, quits = ""
-  print_frame(replay.opening(setup), game, report)
+  var game = Game(setup), lost = LostTurns {}, quits = List<Quit>()
+  print_frame(wording.replay_opening(setup), game, report)
   while not game.is_over() {
     invariant game.turns_played == Players.ask.calls.size
     invariant is_count_of_losses(lost)
 
     players.ask(game.turn(), views.for_shepherd(game), views.for_dog(game), timing)
-    quits = describe_quits(players, game.turn())
+    quits = find_quits(players)
     if not quits.is_empty() {
       dismiss(edit players, report)
       break
@@ -66,11 +62,12 @@ pub fn run(setup: Setup, edit players: Players, timing: Timing, report: Report) 
     if entry.shepherd is :lost(_) { lost.shepherd += 1 }
     if entry.dog is :lost(_) { lost.dog += 1 }
     if game.is_over() { dismiss(edit players, report) } else { print_chatter(edit players, report) }
-    print_frame(replay.turn_line(entry), game, report)
+    print_frame(wording.turn_line(entry), game, report)
   }
 
-  if report is :replay(_) { io.write_stdout(quits + replay.closing(game)) }
-  Verdict { game, lost, quits }
+  verdict = Verdict { game, lost, quits }
+  if report is :replay(_) { io.write_stdout(wording.replay_closing(verdict)) }
+  verdict
 }
 
 spec fn is_count_of_losses(lost: LostTurns) -> Bool {
@@ -103,22 +100,6 @@ fn print_chatter(edit players: Players, report: Report) {
   }
 }
 
-// A line for each program that ended without replying to this turn.
-fn describe_quits(players: Players, turn: Int) -> Text {
-  var text = ""
-  for role in Role.all {
-    if players.of(role).quit() is some(status) {
-      text.add("The game stopped on turn {turn}, because the {role.name} {describe(status)}.\n")
-    }
-  }
-
-  text
-}
-
-fn describe(status: exec.ExitStatus) -> Text {
-  match status {
-    :exited(code) => "exited with code {code}"
-    :killed(signal) => "was killed by signal {signal}"
-    else => "ended ({status})"
-  }
+fn find_quits(players: Players) -> List<Quit> {
+  Role.all.filter_map(role => Quit { role, status: try players.of(role).quit() })
 }

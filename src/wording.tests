@@ -3,13 +3,13 @@ import ./turns { idle_entry, play_turn }
 
 test "the replay says what was whistled, heard and done" {
   var played = Game(Setup { seed: 1, sheep: 2, turns: 9, whistles: 1 })
-  var text = opening(played.setup)
+  var text = replay_opening(played.setup)
   text += turn_line(play_turn(edit played, :given(:low), :given(:n)))
   text += turn_line(play_turn(edit played, :given(:high), :lost(:slow)))
   text += turn_line(play_turn(edit played, :lost(:slow), :given(:n)))
   text += turn_line(play_turn(edit played, :lost(:garbled("\u{1b}[2J")), :given(:stay)))
   text += turn_line(play_turn(edit played, :given(none), :lost(:garbled("5 woof"))))
-  expect text + closing(played) == """
+  expect text + replay_closing(Verdict { game: played }) == """
     Seed 1: 2 sheep, 9 turns, 1 whistle.
     turn 1 | shepherd whistled low, due on turn 2 | dog ran n | 0 penned
     turn 2 | shepherd had no whistle left for high | dog heard low and lost the turn (too slow) | 0 penned
@@ -23,7 +23,7 @@ test "the replay says what was whistled, heard and done" {
 }
 
 test "half a line is made safe to show" {
-  expect describe(:no_line_end("2 e\r\u{1b}"))
+  expect describe_loss(:no_line_end("2 e\r\u{1b}"))
     == "lost the turn (no line end after \"2 e\u{fffd}\u{fffd}\")"
 }
 
@@ -31,7 +31,8 @@ test "a whistle that's still on its way when the game ends has been spent" {
   var played = Game(Setup { seed: 1, sheep: 2, turns: 9, whistles: 1 })
   for _ in 0..8 { _ = play_turn(edit played, :given(none), :given(:w)) }
   _ = play_turn(edit played, :given(:low), :given(:stay))
-  expect played.heard.is_empty() and closing(played).contains("with 1 whistle.")
+  expect played.heard.is_empty()
+    and replay_closing(Verdict { game: played }).contains("with 1 whistle.")
 }
 
 test "a turn's line ends with the gate that was passed, and then those that were missed" {
