@@ -15,7 +15,8 @@ const openssl_config = "/etc/ssl/openssl.cnf"
 
 const max_memory_bytes = 1 << 30
 
-pub fn start(program: Path, is_sandboxed: Bool) -> exec.Child {
+// It never fails with an io.Error, which main would take for lost output.
+pub fn start(program: Path, is_sandboxed: Bool) -> exec.Child fails error.Error {
   check_runnable(program, is_sandboxed)
   if is_sandboxed { check_sandbox() }
   name = file_name(program)

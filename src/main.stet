@@ -1,5 +1,6 @@
 import children { Children }
 import cli
+import error
 import io
 import ./course { GateCount }
 import ./game { Setup, Turns }
@@ -8,9 +9,14 @@ import ./paddock { FlockSize }
 import ./players { Players, Timing }
 import ./referee { Report }
 import ./scorecard { GameCount, Scorecard }
+import ./verdict { Verdict }
 
 const usual_turns = 200
 const turns_per_gate = 50
+
+// A shell gives this code to a program that SIGPIPE ends (128 + 13). The referee ends just as
+// quietly when nobody is reading any more, as after `| head`.
+const output_closed_code = 141
 
 // There's no other way to write to either program.
 claim never uses Children.send except [Players.ask]
@@ -47,7 +53,18 @@ type Grace = Duration where it >= 0s, "can't be negative"
 Sheepdog is cli.Cli
 Options is cli.Cli
 
-fn play(shepherd: Path, dog: Path, options: Options) -> u8 {
+fn Options.setup(self, seed: u64) -> Setup {
+  turns = @turns else (usual_turns + turns_per_gate * @gates)
+  Setup { seed, sheep: @sheep, gates: @gates, turns, whistles: @whistles }
+}
+
+fn Options.timing(self) -> Timing { Timing { reply: @time, grace: @grace, is_steady: not @fast } }
+
+// The two programs' files.
+data Entrants { shepherd: Path, dog: Path }
+
+// Plays one game or several, and returns whether they were all finished.
+fn play(entrants: Entrants, options: Options) -> Bool {
   // Each game has the next seed, the options that it would have alone, and newly started programs.
   claim before referee.run(setup, _, _, _) {
     if options.seed is some(first) { setup.seed == first + referee.run.calls.size }
@@ -79,59 +96,57 @@ fn play(shepherd: Path, dog: Path, options: Options) -> u8 {
   }
 
   // A random seed is kept short enough to type again.
-  first_seed = options.seed else u64(Random.below(1_000_000_000))
-  turns = options.turns else (usual_turns + turns_per_gate * options.gates)
-  timing = Timing { reply: options.time, grace: options.grace, is_steady: not options.fast }
-  is_sandboxed = not options.no_sandbox
-  report: Report = if options.games is none { :replay(not options.no_maps) } else { :scorecard }
-  var card = Scorecard(), are_all_finished = true
-  for index in 0..(options.games else 1) {
-    invariant referee.run.calls.size == index and launch.start.calls.size == 2 * index
-    invariant if report is :scorecard {
-      card.scores.size == index and Scorecard.record.calls.size == index
-    }
-
-    setup = Setup {
-      seed: first_seed + u64(index),
-      sheep: options.sheep,
-      gates: options.gates,
-      turns,
-      whistles: options.whistles,
-    }
-
-    var pair = Players(
-      launch.start(shepherd, is_sandboxed),
-      launch.start(dog, is_sandboxed),
-    ) catch e {
-      return io.report(2, "sheepdog: {e}")
-    }
-
-    verdict = referee.run(setup, edit pair, timing, report) catch e {
-      referee.dismiss(edit pair, report)
-      return report_lost_output(e)
-    }
-
-    if not verdict.is_finished() { are_all_finished = false }
-    if report is :scorecard {
-      io.write_stdout(card.record(verdict)) catch e { return report_lost_output(e) }
-    }
+  seed = options.seed else u64(Random.below(1_000_000_000))
+  match options.games {
+    none => play_game(entrants, options, seed, :replay(not options.no_maps)).is_finished()
+    some(count) => play_scorecard(entrants, options, seed, count)
   }
-
-  if report is :scorecard {
-    io.write_stdout(card.closing()) catch e { return report_lost_output(e) }
-  }
-
-  if are_all_finished { 0 } else { 1 }
 }
 
+fn play_game(entrants: Entrants, options: Options, seed: u64, report: Report) -> Verdict {
+  is_sandboxed = not options.no_sandbox
+  shepherd = launch.start(entrants.shepherd, is_sandboxed)
+  dog = launch.start(entrants.dog, is_sandboxed)
+  referee.run(options.setup(seed), Players(shepherd, dog), options.timing(), report)
+}
+
+// Returns whether every game was finished.
+fn play_scorecard(entrants: Entrants, options: Options, first_seed: u64, count: GameCount) -> Bool {
+  var card = Scorecard(), are_all_finished = true
+  for index in 0..count {
+    invariant referee.run.calls.size == index and launch.start.calls.size == 2 * index
+    invariant card.scores.size == index and Scorecard.record.calls.size == index
+
+    verdict = play_game(entrants, options, first_seed + u64(index), :scorecard)
+    if not verdict.is_finished() { are_all_finished = false }
+    io.write_stdout(card.record(verdict))
+  }
+
+  io.write_stdout(card.closing())
+  are_all_finished
+}
+
+fn report_cannot_start(reason: error.Error) -> u8 { io.report(2, "sheepdog: {reason}") }
+
 fn report_lost_output(e: io.Error) -> u8 {
-  if e.reason is :closed { 141 } else { io.report(3, "sheepdog: the replay was lost: {e}") }
+  if e.reason is :closed { return output_closed_code }
+  io.report(3, "sheepdog: the replay was lost: {e}")
 }
 
 fn main() -> u8 {
   command = cli.read<Sheepdog>("sheepdog") catch e { return cli.report(e) }
   match command {
-    :play(shepherd, dog, options) => play(shepherd.path(), dog.path(), options)
-    :sandbox(program) => io.report(2, "sheepdog: {launch.become_sandboxed(program.path())}")
+    :play(shepherd, dog, options) => {
+      entrants = Entrants { shepherd: shepherd.path(), dog: dog.path() }
+      are_all_finished = play(entrants, options) catch e {
+        return match e {
+          error.Error(reason) => report_cannot_start(reason)
+          io.Error(cause) => report_lost_output(cause)
+        }
+      }
+
+      if are_all_finished { 0 } else { 1 }
+    }
+    :sandbox(program) => report_cannot_start(launch.become_sandboxed(program.path()))
   }
 }

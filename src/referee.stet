@@ -12,7 +12,9 @@ import ./wording
 // How a game is shown. For a scorecard, it's played with no replay.
 pub type Report = replay(shows_maps: Bool) | scorecard
 
-pub fn run(setup: Setup, edit players: Players, timing: Timing, report: Report) -> Verdict {
+// However the game ends, both programs are ended too, and their last messages are shown. It only
+// fails if the replay can't be written.
+pub fn run(setup: Setup, take players: Players, timing: Timing, report: Report) -> Verdict {
   // The programs are asked once for each turn, with the views of the game as it stands then.
   claim before Players.ask(_, turn, _, _, _) { turn == Players.ask.calls.size + 1 }
   claim before Players.ask(_, turn, shepherd_view, _, _) {
@@ -41,6 +43,16 @@ pub fn run(setup: Setup, edit players: Players, timing: Timing, report: Report) 
   // The turns that are counted as lost are just those that were played, and recorded, as lost.
   claim if succeeds { is_count_of_losses(result.lost) }
 
+  verdict = play_turns(setup, edit players, timing, report) catch e {
+    dismiss(edit players, report)
+    fail e
+  }
+
+  if report is :replay(_) { io.write_stdout(wording.replay_closing(verdict)) }
+  verdict
+}
+
+fn play_turns(setup: Setup, edit players: Players, timing: Timing, report: Report) -> Verdict {
   var game = Game(setup), lost = LostTurns {}, quits = List<Quit>()
   print_frame(wording.replay_opening(setup), game, report)
   while not game.is_over() {
@@ -65,9 +77,7 @@ pub fn run(setup: Setup, edit players: Players, timing: Timing, report: Report) 
     print_frame(wording.turn_line(entry), game, report)
   }
 
-  verdict = Verdict { game, lost, quits }
-  if report is :replay(_) { io.write_stdout(wording.replay_closing(verdict)) }
-  verdict
+  Verdict { game, lost, quits }
 }
 
 spec fn is_count_of_losses(lost: LostTurns) -> Bool {
@@ -83,7 +93,7 @@ fn print_frame(line: Str, game: Game, report: Report) {
 }
 
 // Ends both programs before showing the last turn's messages, so that none is left unread.
-pub fn dismiss(edit players: Players, report: Report) {
+fn dismiss(edit players: Players, report: Report) {
   players.stop()
   print_chatter(edit players, report)
 }
