@@ -4,7 +4,7 @@ import children { Children }
 import exec
 import system
 import tasks
-import ./chatter { Chatter }
+import ./messages { Messages }
 import ./replies { Inbox }
 import ./views { DogView }
 
@@ -12,9 +12,6 @@ import ./views { DogView }
 // it, but still does now and then, so that one that has only fallen behind can catch up.
 const turns_until_stuck = 3
 const stuck_pause_interval = 10
-
-// A program that crashes just after a reply may write why across the end of a turn.
-const turns_of_last_words = 2
 
 pub type Role = shepherd | dog
 
@@ -30,12 +27,9 @@ pub data Timing {
 
 pub type Player {
   pub readonly inbox: Inbox,
-  chatter: Chatter = Chatter(),
-  // Its messages from the last turns in which it wrote any, if they haven't been shown.
-  last_words: List<Chatter> = [],
+  pub messages: Messages = Messages(),
   // How the program ended, if it has.
   ending: exec.ExitStatus? = none,
-  has_ended_by_itself: Bool = false,
   // How many turns in a row, up to the last, have ended with no reply, even a slow one.
   unanswered_turns: Size = 0,
 }
@@ -60,21 +54,6 @@ pub fn Players.of(self, role: Role) -> edit Player {
     :shepherd => @shepherd
     :dog => @dog
   }
-}
-
-// What the program has written to standard error since this was last called.
-pub fn Players.take_chatter(edit self, role: Role) -> Chatter {
-  replace(edit @of(role).chatter, Chatter())
-}
-
-// Holds back this turn's messages, and returns the last ones once the program has ended by itself.
-pub fn Players.take_last_words(edit self, role: Role) -> List<Text> {
-  chatter = @take_chatter(role)
-  edit player = @of(role)
-  if not chatter.is_empty() { player.last_words.push(chatter) }
-  if player.last_words.size > turns_of_last_words { _ = player.last_words.remove(0) }
-  if not player.has_ended_by_itself { return [] }
-  replace(edit player.last_words, []).flat_map(each => each.lines())
 }
 
 // How the program ended, if it did so without replying to this turn.
@@ -169,9 +148,9 @@ fn Players.listen(edit self, deadline: MonotonicTime) -> Bool {
       :output(role, bytes) => @of(role).inbox.receive(bytes)
       :exited(role, result) => {
         @of(role).ending = result.status
-        @of(role).has_ended_by_itself = not was_stopped(result)
+        if not was_stopped(result) { @of(role).messages.note_ended_by_itself() }
       }
-      :error(role, bytes) => @of(role).chatter.receive(bytes)
+      :error(role, bytes) => @of(role).messages.receive(bytes)
       :writable(_) => {}
     }
   }

@@ -2,6 +2,7 @@
 import io
 import ./game { Game, Setup }
 import ./maps
+import ./messages { Showing }
 import ./players { Players, Role, Timing }
 import ./replies { Inbox }
 import ./turns
@@ -73,7 +74,12 @@ fn play_turns(setup: Setup, edit players: Players, timing: Timing, report: Repor
     )
     if entry.shepherd is :lost(_) { lost.shepherd += 1 }
     if entry.dog is :lost(_) { lost.dog += 1 }
-    if game.is_over() { dismiss(edit players, report) } else { print_chatter(edit players, report) }
+    if game.is_over() {
+      dismiss(edit players, report)
+    } else {
+      print_messages(edit players, report)
+    }
+
     print_frame(wording.turn_line(entry), game, report)
   }
 
@@ -95,17 +101,17 @@ fn print_frame(line: Str, game: Game, report: Report) {
 // Ends both programs before showing the last turn's messages, so that none is left unread.
 fn dismiss(edit players: Players, report: Report) {
   players.stop()
-  print_chatter(edit players, report)
+  print_messages(edit players, report)
 }
 
-// A scorecard leaves out the programs' messages, but never hides why one of them ended.
-fn print_chatter(edit players: Players, report: Report) {
-  for role in Role.all {
-    lines = match report {
-      :replay(_) => players.take_chatter(role).lines()
-      :scorecard => players.take_last_words(role)
-    }
+fn print_messages(edit players: Players, report: Report) {
+  showing: Showing = match report {
+    :replay(_) => :every_turn
+    :scorecard => :last_words
+  }
 
+  for role in Role.all {
+    lines = players.of(role).messages.end_turn(showing)
     for line in lines { io.print_error("{role.name}: {line}") }
   }
 }
