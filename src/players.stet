@@ -30,7 +30,7 @@ pub type Player {
   pub messages: Messages = Messages(),
   // How the program ended, if it has.
   ending: exec.ExitStatus? = none,
-  // How many turns in a row, up to the last, have ended with no reply, even a slow one.
+  // How many turns in a row, up to the last, have ended unanswered.
   unanswered_turns: Size = 0,
 }
 
@@ -56,12 +56,12 @@ pub fn Players.of(self, role: Role) -> edit Player {
   }
 }
 
-// How the program ended, if it did so without replying to this turn.
+// How the program ended, if it left this turn unanswered.
 pub fn Player.quit(self) -> exec.ExitStatus? {
-  if @inbox.has_reply { none } else { @ending }
+  if @inbox.is_answered { none } else { @ending }
 }
 
-fn Player.is_thinking(self) -> Bool { not @inbox.has_reply and @ending is none }
+fn Player.is_thinking(self) -> Bool { not @inbox.is_answered and @ending is none }
 
 // Whatever else a program has printed can't show whether it's still thinking, so that's ignored.
 fn Player.is_owed_a_pause(self) -> Bool {
@@ -70,7 +70,7 @@ fn Player.is_owed_a_pause(self) -> Bool {
 }
 
 fn Player.end_turn(edit self) {
-  @unanswered_turns = if @inbox.has_reply { 0 } else { @unanswered_turns + 1 }
+  @unanswered_turns = if @inbox.is_answered { 0 } else { @unanswered_turns + 1 }
 }
 
 // Sends both views at once, and leaves what came back in each player's inbox.

@@ -10,8 +10,8 @@ const max_line_bytes = 80
 
 pub type Inbox {
   pub readonly turn: Int,
-  // Whether this turn's reply has come, in time or not.
-  pub readonly has_reply: Bool = false,
+  // Whether a line with this turn's number has come. If it was too slow, `reply` is still none.
+  pub readonly is_answered: Bool = false,
   is_open: Bool = true,
   unfinished: List<u8> = [],
   // The first line with this turn's number, if it came in time.
@@ -32,9 +32,9 @@ pub fn Inbox.new(turn: Int) -> Inbox { Inbox { turn } }
 // Only half a line can be left over from the last turn. If that turn was unanswered, the half may
 // be a reply with no line end, so it's dropped before it can spoil the next one too.
 pub fn Inbox.begin_turn(edit self, turn: Int) {
-  claim @turn == turn and @is_open and not @has_reply and @reply is none
+  claim @turn == turn and @is_open and not @is_answered and @reply is none
 
-  unfinished = if @has_reply { @unfinished } else { [] }
+  unfinished = if @is_answered { @unfinished } else { [] }
   self = Inbox { turn, unfinished }
 }
 
@@ -63,7 +63,7 @@ pub fn Inbox.receive(edit self, bytes: [u8]) {
 fn Inbox.receive_line(edit self, take line: List<u8>) {
   // The first line with this turn's number is kept, if it's in time, and no other is.
   claim if old @is_open and old @reply is none and turn_of(old line) == @turn {
-    @reply == old line and @has_reply
+    @reply == old line and @is_answered
   } else {
     @reply == old @reply
   }
@@ -71,7 +71,7 @@ fn Inbox.receive_line(edit self, take line: List<u8>) {
   number = turn_of(line)
   if number == @turn {
     if @is_open and @reply is none { @reply = line }
-    @has_reply = true
+    @is_answered = true
   } else if number is some(earlier) and 1 <= earlier < @turn {
     if @is_open and @earlier_turn is none { @earlier_turn = earlier }
   } else if @is_open and @stray is none {
@@ -95,7 +95,7 @@ pub spec fn Inbox.says(self, word: Str) -> Bool { @reply is some(line) and word_
 // Why a turn with no usable reply was lost.
 fn Inbox.loss(self) -> Loss {
   if @reply is some(line) { return :garbled(line.utf8_lossy()) }
-  if @has_reply { return :slow }
+  if @is_answered { return :slow }
   if @stray is some(line) { return :garbled(line.utf8_lossy()) }
   if @earlier_turn is some(turn) { return :answered_earlier(turn) }
   if @unfinished.is_empty() { :slow } else { :no_line_end(@unfinished.utf8_lossy()) }

@@ -52,7 +52,7 @@ test "a reply that's finished after the time is up is slow" {
   var inbox = on_turn_7("thinking\n7 n")
   inbox.close()
   inbox.receive("e\n")
-  expect inbox.has_reply and inbox.dog_answer() == :lost(:slow)
+  expect inbox.is_answered and inbox.dog_answer() == :lost(:slow)
 }
 
 test "a reply is found after any other bytes, however the pipe splits them" (
@@ -120,5 +120,5 @@ test "any lines, before and after the time is up, give the answer that README.md
   }
 
   expect inbox.dog_answer() == expected
-  expect inbox.has_reply == (not replies.is_empty() or has_late_reply)
+  expect inbox.is_answered == (not replies.is_empty() or has_late_reply)
 }
