@@ -6,7 +6,11 @@ import cursor { Cursor }
 import io
 import system
 
+// A header begins with 16 bytes that identify the format, and the fields that matter here follow.
 const header_bytes = 64
+const identity_bytes = 16
+
+// These limits are Linux's, for the table of segments and for a loader's name.
 const max_table_bytes = 65536
 const max_path_bytes = 4096
 
@@ -31,14 +35,15 @@ pub table Flaw | message: LogLine {
   damaged      | "it's cut short or damaged"
 }
 
-// Returns the name of the loader that Linux would start the program with, if it needs one.
-pub fn check(file: io.File, host: Processor) -> Text? {
-  check_headers(file, host) catch cursor.Error(_) { fail Flaw.damaged }
+// Returns the name of the loader that Linux would start the program with, if it needs one. Fails
+// with a Flaw if Linux wouldn't get that far.
+pub fn check_and_find_loader(file: io.File, host: Processor) -> Text? {
+  read_headers(file, host) catch cursor.Error(_) { fail Flaw.damaged }
 }
 
-fn check_headers(file: io.File, host: Processor) -> Text? {
+fn read_headers(file: io.File, host: Processor) -> Text? {
   header = read_part(file, 0, header_bytes)
-  var fields = cursor.new(header[16..])
+  var fields = cursor.new(header[identity_bytes..])
   (kind, number) = (fields.le16(), fields.le16())
   target = Processor.all.first_where(each => each.elf_number == number) else fail Flaw.foreign
   if target.family != host.family { fail Flaw.foreign }
@@ -48,7 +53,7 @@ fn check_headers(file: io.File, host: Processor) -> Text? {
   table_at = target.word(edit fields)
   (_sections_at, _flags, _size) = (target.word(edit fields), fields.le32(), fields.le16())
   (entry_bytes, entries) = (Int(fields.le16()), Int(fields.le16()))
-  if entry_bytes != (if target.is_64_bit { 56 } else { 32 }) { fail Flaw.damaged }
+  if entry_bytes != target.segment_entry_bytes() { fail Flaw.damaged }
   if not (1 <= entries * entry_bytes <= max_table_bytes) { fail Flaw.damaged }
 
   for entry in read_part(file, table_at, u64(entries * entry_bytes)).chunks(entry_bytes) {
@@ -69,6 +74,11 @@ fn read_loader_name(file: io.File, target: Processor, entry: [u8]) -> Text {
   name = read_part(file, at, size)
   if name.last() != 0 { fail Flaw.damaged }
   system.decode_file_name(name.cut(0).0)
+}
+
+// The size that ELF fixes for each entry in the table of segments.
+fn Processor.segment_entry_bytes(self) -> Int {
+  if @is_64_bit { 56 } else { 32 }
 }
 
 // Reads a field that's as wide as this processor's addresses.

@@ -107,7 +107,7 @@ fn check_runnable(program: Path, is_sandboxed: Bool) {
 fn check_compiled(program: Path) {
   :ok(machine) = Process.uname(:machine) else return
   host = Processor.from_name(machine) else return
-  loader = compiled.check(io.open(program), host) catch e {
+  loader = compiled.check_and_find_loader(io.open(program), host) catch e {
     fail match e {
       compiled.Flaw(flaw) => cannot_run(program, flaw.message)
       io.Error(cause) => cannot_run(program, "{cause.reason}")
