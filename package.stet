@@ -5,3 +5,4 @@ limits src/main.stet
   may read args
   may run anything
   only src/launch may use exec.any_program
+  only src/launch, src/players may use programs

@@ -5,10 +5,8 @@
 // `sheepdog sandbox PROGRAM`, which enters the sandbox and then turns into PROGRAM.
 import error
 import exec { Exec }
-import io
-import system
 import unix { Process, ProcessControl }
-import ./compiled { Processor }
+import ./runnable { cannot_run }
 
 // Node won't start unless it can read this.
 const openssl_config = "/etc/ssl/openssl.cnf"
@@ -17,7 +15,7 @@ const max_memory_bytes = 1 << 30
 
 // It never fails with an io.Error, which main would take for lost output.
 pub fn start(program: Path, is_sandboxed: Bool) -> exec.Child fails error.Error {
-  check_runnable(program, is_sandboxed)
+  runnable.check(program, is_sandboxed, check_executable)
   if is_sandboxed { check_sandbox() }
   name = file_name(program)
   command = if is_sandboxed {
@@ -46,7 +44,7 @@ pub fn become_sandboxed(program: Path) -> error.Error {
   // No program is run without its limit on memory.
   claim before exec.replace_sandboxed(_, _, _) { ProcessControl.set_resource_limit returned :done }
 
-  check_runnable(program, true) catch e { return e }
+  runnable.check(program, true, check_executable) catch e { return e }
   name = file_name(program)
 
   // An interpreter that's under someone's home can't be read in the sandbox, so PATH leaves it out.
@@ -84,83 +82,8 @@ fn no_landlock() -> error.Error {
 // With this, a Python program that forgets to flush its replies still works.
 fn unbuffered_python() -> exec.EnvVar { exec.EnvVar { name: "PYTHONUNBUFFERED", value: "1" } }
 
-// Explains a beginner's usual mistakes, which all look alike once the sandbox has been entered.
-fn check_runnable(program: Path, is_sandboxed: Bool) {
-  head = read_head(program) catch e { fail cannot_run(program, "{e.reason}") }
-  is_compiled = head.starts_with("\u{7f}ELF")
-  if not is_compiled {
-    check_line_ending(program, head)
-    check_interpreter(program, head)
-  }
-
-  exec.check_exists(exec.any_program(file_name(program))) catch cause {
-    fail cannot_run(
-      program,
-      if cause is :denied { "it isn't executable, so try chmod +x" } else { "{cause}" },
-    )
-  }
-
-  // With no sandbox, Linux gives its own answer, and it may have an emulator for other processors.
-  if is_compiled and is_sandboxed { check_compiled(program) }
-}
-
-fn check_compiled(program: Path) {
-  :ok(machine) = Process.uname(:machine) else return
-  host = Processor.from_name(machine) else return
-  loader = compiled.check_and_find_loader(io.open(program), host) catch e {
-    fail match e {
-      compiled.Flaw(flaw) => cannot_run(program, flaw.message)
-      io.Error(cause) => cannot_run(program, "{cause.reason}")
-    }
-  }
-
-  if loader is some(name) {
-    exec.check_exists(exec.any_program(without_search(name))) catch _ {
-      fail cannot_run(program, "its loader is {name}, which can't be run")
-    }
-  }
-}
-
-// The start of the file, as far as Linux looks for a #! line.
-fn read_head(program: Path) -> List<u8> {
-  var head = List.filled(256, u8(0))
-  size = io.open(program).read_at(0, edit head)
-  head.truncate(size)
-  head
-}
-
-// A file that isn't text, such as a Windows .exe, has no lines. A script's may go on past its head.
-fn check_line_ending(program: Path, head: [u8]) {
-  if head.has(0) and not head.starts_with("#!") { return }
-  first_line = read_first_line(program) catch e { fail cannot_run(program, "{e.reason}") }
-  if first_line.ends_with("\r") {
-    fail cannot_run(program, "it has Windows line endings, so save it with Unix ones")
-  }
-}
-
-fn read_first_line(program: Path) -> List<u8> {
-  var reader = io.reader(program)
-  reader.read_until('\n') else []
-}
-
-fn check_interpreter(program: Path, head: [u8]) {
-  name = interpreter_of(head)
-    else fail cannot_run(program, "it needs a first line such as #!/usr/bin/env python3")
-  exec.check_exists(exec.any_program(without_search(name))) catch _ {
-    fail cannot_run(program, "its first line names {name}, which can't be run")
-  }
-}
-
-// The first word of a #! line. As in Linux, only spaces and tabs divide its words.
-fn interpreter_of(head: [u8]) -> Text? {
-  line = try head.cut('\n').0.strip_prefix("#!")
-  word = try line.replace("\t", " ").split(' ').first_where(part => not part.is_empty())
-  system.decode_file_name(word)
-}
-
-fn cannot_run(program: Path, why: LogLine) -> error.Error {
-  error.other("can't run {program.display()}: {why}")
-}
+// This starts nothing, but it's here because naming a program takes the right to run it.
+fn check_executable(name: Text) { exec.check_exists(exec.any_program(without_search(name))) }
 
 fn file_name(program: Path) -> Text { without_search(exec.path_argument(program)) }
 
