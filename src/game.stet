@@ -30,7 +30,7 @@ pub type Game {
   claim every square in @paddock.sheep { not @paddock.is_pen(square) }
   // No gate is missed until a sheep is penned, and after that none is left.
   claim @course.missed == if @paddock.penned > 0 { @setup.gates - @course.passed } else { 0 }
-  // The dog can't run fast enough for a whistle to catch up with an earlier one and be held back.
+  // The dog can't run fast enough for a whistle to overtake an earlier one.
   claim every earlier in @air.blown { earlier.due <= @turns_played + 1 + delay_in(@paddock) }
 
 // README.md's rule for how many turns a whistle takes, worked out apart from the code.

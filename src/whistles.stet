@@ -36,6 +36,9 @@ pub proof fn farther_is_later(near: Size, far: Size) {
 
 // Returns the turn that the whistle is due, or none if the shepherd has no whistles left.
 pub fn Air.blow(edit self, whistle: Whistle, turn: Size, distance: Size) -> Int? {
+  // The dog can't have come so much nearer that this would overtake an earlier whistle.
+  proved require every earlier in @blown { earlier.due <= turn + delay(distance) }
+
   claim (result is none) == (old @blown.size == @allowed)
   claim @heard_count == old @heard_count and @allowed == old @allowed
   claim if result is some(due) {
@@ -44,15 +47,12 @@ pub fn Air.blow(edit self, whistle: Whistle, turn: Size, distance: Size) -> Int?
     @blown == old @blown
   }
 
-  // It's never early, and it's only late so as to stay behind an earlier whistle.
-  claim if result is some(due) { due >= turn + delay(distance) }
-  claim if result is some(due) and due > turn + delay(distance) { (old @blown).last()?.due == due }
+  claim if result is some(due) { due == turn + delay(distance) }
 
   if @whistles_left() == 0 { return none }
-  var arrival = turn + delay(distance)
-  if @blown.last() is some(ahead) { arrival = max(arrival, ahead.due) }
-  @blown.push(Blown { whistle, due: arrival })
-  arrival
+  due = turn + delay(distance)
+  @blown.push(Blown { whistle, due })
+  due
 }
 
 // Returns the whistles that the dog hears at the start of this turn.

@@ -8,10 +8,10 @@ test "a whistle is heard once, on the turn that it's due" {
   expect air.deliver(5).is_empty()
 }
 
-test "a near whistle waits behind a far one" {
+test "two whistles that are due on the same turn are heard in the order blown" {
   var air = Air(5)
-  expect air.blow(:low, 1, 30) == 5
-  expect air.blow(:rise, 2, 0) == 5
+  expect air.blow(:low, 1, 24) == 5
+  expect air.blow(:rise, 2, 23) == 5
   expect air.deliver(4).is_empty()
   expect air.deliver(5) == [:low, :rise]
 }

@@ -39,9 +39,8 @@ def check_replay(replay, flock=6, gates=0):
         assert (number, penned) == (f"turn {turn}", f"{flock - loose} penned"), line
 
         if whistle := re.fullmatch(r"shepherd whistled (\w+), due on turn (\d+)", shepherd):
-            arrival = turn + 1 + max(abs(x - pen_x), abs(y - pen_y)) // 8
-            due = max([arrival] + [earlier for _, earlier in blown])
-            assert int(whistle[2]) == due, line
+            due = turn + 1 + max(abs(x - pen_x), abs(y - pen_y)) // 8
+            assert int(whistle[2]) == due and all(earlier <= due for _, earlier in blown), line
             blown.append((whistle[1], due))
 
         heard, done = re.fullmatch(r"dog (?:heard (.*) and )?(.*)", dog).groups("")
