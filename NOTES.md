@@ -40,7 +40,6 @@
   first. It quotes at most 81 bytes of a line, or of half of one.
 - Without `--fast`, each turn takes its full time, and a pause for the shepherd takes the whole
   grace, so that the dog can't tell how long the shepherd thought. It can still notice the pause.
-- A program that ends stops the game at the first turn that it doesn't answer, and the score stands.
 - When the game or the referee ends, both programs are killed, with anything that they started.
   The game doesn't wait for more messages, and those already written count as its last turn's.
 - With `--games`, a program's last messages are those of the last two turns in which it wrote any,
@@ -50,4 +49,3 @@
   the user's own limit on memory is under 1 GB, it gets that limit.
 - In the sandbox, a program for another processor is refused even if Linux has an emulator for it.
 - A text file whose first line has a Windows ending gets that advice even if it has no `#!`.
-- `sheepdog sandbox` refuses the same programs as a game does.

@@ -1,5 +1,6 @@
 #!/usr/bin/env python3
 """Runs README.md's examples, and checks that they print what it says."""
+import os
 import re
 import textwrap
 from harness import PROJECT, REFEREE, check, expect, run
@@ -46,3 +47,13 @@ def the_game_with_gates_starts_with_the_map_that_is_shown():
 def the_scorecard_is_what_its_command_prints():
     [arguments] = [each for each in games_shown() if "--games" in each]
     expect([output_of(arguments)], blocks_after("and then the total:"))
+
+
+@check
+def the_dog_that_is_tried_by_hand_gives_the_reply_that_is_shown():
+    [line] = blocks_after("the view above:")
+    os.mkdir("tmp")
+    os.symlink(REFEREE, "tmp/sheepdog")
+    os.symlink(PROJECT / "examples", "examples")
+    result = run(line, shell=True)
+    expect((result.returncode, [result.stdout], result.stderr), (0, blocks_after("so it replies:"), ""))
