@@ -206,7 +206,7 @@ if it's never used, so a build with `-fsanitize=address` won't start, and on a v
 may need `-Xms64m`. The main stack and shared memory aren't counted, so this stops an accident and not
 a cheat. With `--no-sandbox` there's no limit.
 
-These are the cheats to look for when you read the winners' code. A pair could still signal by locking
+Here are some cheats to look for when you read the winners' code. A pair could still signal by locking
 a system file, by watching a file's size (even the replay's), by losing turns on purpose, by
 reading the other's processor time or the processors that it may use, or by delaying the next turn with
 a flood of prints or other load. A dog that guessed the seed could also work out where the gates are.
